@@ -1,0 +1,17 @@
+# Notes
+
+## Open questions
+- **Does "only one bracket" range over every shape of bracket?** We take it to mean the one shape
+  that the sheet prints, since the reader fills in that bracket and doesn't draw another.
+- **Which swaps "leave the same contests"?** We count only the exchange of the two sides of a vote,
+  each with all that feeds it. If a site could meet the same two rivals in either order, we count
+  two brackets and don't print that puzzle. So the answer is unique on the looser reading too.
+- **May the named site share the most first choices?** We say no. Some site always has more.
+
+## Rules that must always hold
+1. Every tally is what I get by counting the bees on the printed ballots.
+2. Every bee votes in every pairing, and no vote is tied.
+3. The key's bracket uses each site once, and it makes the named site win.
+4. No other bracket makes the named site win, apart from swaps that leave the same contests.
+5. The named site never has the most first choices, even jointly.
+6. The key belongs to its sheet, and the sheet doesn't give the answer away.
