@@ -1,0 +1,30 @@
+import ./samples { nine_bees, shuffled_swarm }
+
+test "tallies match a count by hand" {
+  bees = nine_bees()
+  expect bees.bee_count() == 9
+  expect bees.sites().map(site => bees.first_choices(site)) == [4, 3, 2, 0]
+  expect bees.sites().map(site => bees.sites().map(rival => bees.votes(site, rival)))
+    == [[0, 4, 7, 7], [5, 0, 3, 3], [2, 6, 0, 2], [2, 6, 7, 0]]
+}
+
+test "every pairing has exactly one winner" (site_count: SiteCount, seed: Int) {
+  bees = shuffled_swarm(site_count, seed)
+  for site in bees.sites() {
+    for rival in bees.sites().filter(other => other != site) {
+      expect bees.votes(site, rival) + bees.votes(rival, site) == 21
+      expect bees.beats(site, rival) != bees.beats(rival, site)
+    }
+  }
+}
+
+test "a swarm that could tie is refused" {
+  expect Swarm.of(4, []) is none
+  expect Swarm.of(4, [Group { size: 2, ranking: [0, 1, 2, 3] }]) is none
+  expect Swarm.of(4, [Group { size: 3, ranking: [0, 1, 2, 3] }]) is not none
+}
+
+test "a ranking has to list each site once" {
+  rankings: List<List<Site>> = [[], [0, 1, 2], [0, 1, 2, 2], [0, 1, 2, 4], [0, 1, 2, 3, 4]]
+  for ranking in rankings { expect Swarm.of(4, [Group { size: 3, ranking }]) is none }
+}
