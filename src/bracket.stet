@@ -1,0 +1,83 @@
+// Knockout brackets. A filled bracket is its list of seats, from left to right. Its final is
+// between the champions of its two halves, and the left half has the odd seat, if there is one.
+import ./swarm { Site, Swarm, Group, bees_preferring }
+
+pub fn left_size(seat_count: Size) -> Size { (seat_count + 1) / 2 }
+
+pub spec fn champion_of(groups: [Group], seats: [Site]) -> Site {
+  decreases seats.size
+
+  if seats.size <= 1 { return seats.first() else 0 }
+  middle = (seats.size + 1) / 2
+  left = champion_of(groups, seats[..middle])
+  right = champion_of(groups, seats[middle..])
+  if bees_preferring(groups, left, right) > bees_preferring(groups, right, left) {
+    left
+  } else {
+    right
+  }
+}
+
+// Two brackets are the same if they differ only in which side of a vote is drawn on the left.
+pub spec fn is_same_bracket(a: [Site], b: [Site]) -> Bool {
+  decreases a.size
+
+  if a.size != b.size { return false }
+  if a.size <= 1 { return a == b }
+  middle = (a.size + 1) / 2
+  (is_same_bracket(a[..middle], b[..middle]) and is_same_bracket(a[middle..], b[middle..]))
+    or (is_same_bracket(a[..middle], b[middle..]) and is_same_bracket(a[middle..], b[..middle]))
+}
+
+// Returns the site that wins the final.
+pub fn champion(swarm: Swarm, seats: [Site]) -> Site {
+  require seats.size > 0
+  claim result == champion_of(swarm.groups, seats)
+  claim seats.has(result)
+
+  if seats.size == 1 { return seats[0] }
+  middle = left_size(seats.size)
+  left = champion(swarm, seats[..middle])
+  right = champion(swarm, seats[middle..])
+  if swarm.beats(left, right) { left } else { right }
+}
+
+pub fn differs_only_by_swaps(a: [Site], b: [Site]) -> Bool {
+  claim result == is_same_bracket(a, b)
+
+  if a.size != b.size { return false }
+  if a.size <= 1 { return a == b }
+  middle = left_size(a.size)
+  if differs_only_by_swaps(a[..middle], b[..middle]) {
+    if differs_only_by_swaps(a[middle..], b[middle..]) { return true }
+  }
+
+  differs_only_by_swaps(a[..middle], b[middle..])
+    and differs_only_by_swaps(a[middle..], b[..middle])
+}
+
+// Returns every way to seat these sites, leaving out those that are only swaps of an earlier one.
+pub fn distinct_brackets(sites: [Site]) -> List<List<Site>> {
+  if sites.size <= 1 { return [copy sites] }
+
+  var brackets = List<List<Site>>()
+  for left_sites in subsets(sites, left_size(sites.size)) {
+    right_sites = sites.filter(site => not left_sites.has(site))
+
+    // Halves of equal size can be swapped, so the first site can always be put on the left.
+    if left_sites.size == right_sites.size and right_sites.has(sites[0]) { continue }
+
+    rights = distinct_brackets(right_sites)
+    for left in distinct_brackets(left_sites) {
+      for right in rights { brackets.push(left + right) }
+    }
+  }
+
+  brackets
+}
+
+fn subsets(sites: [Site], size: Size) -> List<List<Site>> {
+  if size == 0 { return [[]] }
+  if size > sites.size { return [] }
+  subsets(sites[1..], size - 1).map(rest => sites[..1] + rest) + subsets(sites[1..], size)
+}
