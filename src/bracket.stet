@@ -1,10 +1,11 @@
 // Knockout brackets. A filled bracket is its list of seats, from left to right. Its final is
 // between the champions of its two halves, and the left half has the odd seat, if there is one.
-import ./swarm { Site, Swarm, Group, bees_preferring }
+import ./swarm { Site, Swarm, Group, bees_preferring, no_vote_is_tied }
 
 pub fn left_size(seat_count: Size) -> Size { (seat_count + 1) / 2 }
 
 pub spec fn champion_of(groups: [Group], seats: [Site]) -> Site {
+  claim seats.size == 0 or seats.has(result)
   decreases seats.size
 
   if seats.size <= 1 { return seats.first() else 0 }
@@ -29,11 +30,30 @@ pub spec fn is_same_bracket(a: [Site], b: [Site]) -> Bool {
     or (is_same_bracket(a[..middle], b[middle..]) and is_same_bracket(a[middle..], b[..middle]))
 }
 
+// A reader whose bracket is a swap of the key's gets the same champion.
+pub proof fn swaps_keep_the_champion(swarm: Swarm, a: [Site], b: [Site]) {
+  require is_same_bracket(a, b), every site in a { site < swarm.site_count }
+  claim champion_of(swarm.groups, a) == champion_of(swarm.groups, b)
+  decreases a.size
+
+  if a.size <= 1 { return }
+  middle = (a.size + 1) / 2
+  if is_same_bracket(a[..middle], b[..middle]) and is_same_bracket(a[middle..], b[middle..]) {
+    swaps_keep_the_champion(swarm, a[..middle], b[..middle])
+    swaps_keep_the_champion(swarm, a[middle..], b[middle..])
+  } else {
+    swaps_keep_the_champion(swarm, a[..middle], b[middle..])
+    swaps_keep_the_champion(swarm, a[middle..], b[..middle])
+    left = champion_of(swarm.groups, a[..middle])
+    right = champion_of(swarm.groups, a[middle..])
+    if left != right { no_vote_is_tied(swarm, left, right) }
+  }
+}
+
 // Returns the site that wins the final.
 pub fn champion(swarm: Swarm, seats: [Site]) -> Site {
   require seats.size > 0
   claim result == champion_of(swarm.groups, seats)
-  claim seats.has(result)
 
   if seats.size == 1 { return seats[0] }
   middle = left_size(seats.size)

@@ -1,0 +1,87 @@
+// A puzzle that keeps the spec's promises. Only `Puzzle.of` can make one, so the search that
+// proposes puzzles needs no proof of its own.
+import ./bracket { champion, champion_of, differs_only_by_swaps, is_same_bracket }
+import ./swarm { Site, Swarm, bees_ranking_first, has_each_site_once, lists_each_site_once }
+
+pub type Puzzle {
+  pub readonly swarm: Swarm,
+  pub readonly outsider: Site,  // the site that the reader has to make win
+  pub readonly answer: List<Site>,
+}
+  claim has_each_site_once(@answer, @swarm.site_count)
+  claim champion_of(@swarm.groups, @answer) == @outsider
+  claim wins_only_by(@swarm, @outsider, @answer, [])
+  claim any rival: Site {
+    rival < @swarm.site_count
+      and bees_ranking_first(@swarm.groups, rival) > bees_ranking_first(@swarm.groups, @outsider)
+  }
+
+// Of the brackets that begin with `seated`, the outsider wins none but `answer` and its swaps.
+pub spec fn wins_only_by(swarm: Swarm, outsider: Site, answer: [Site], seated: [Site]) -> Bool {
+  every seats: List<Site> {
+    if has_each_site_once(seats, swarm.site_count) and seated.is_prefix_of(seats) {
+      champion_of(swarm.groups, seats) != outsider or is_same_bracket(seats, answer)
+    }
+  }
+}
+
+pub type Flaw = bad_seating | outsider_loses | outsider_leads | second_answer
+
+pub fn Puzzle.of(swarm: Swarm, outsider: Site, answer: [Site]) -> Puzzle {
+  claim if succeeds {
+    result.swarm == swarm and result.outsider == outsider and result.answer == answer
+  }
+
+  if not lists_each_site_once(answer, swarm.site_count) { fail Flaw.bad_seating }
+  if champion(swarm, answer) != outsider { fail Flaw.outsider_loses }
+  if not swarm.sites().any(rival => swarm.first_choices(rival) > swarm.first_choices(outsider)) {
+    fail Flaw.outsider_leads
+  }
+
+  if has_second_answer(swarm, outsider, answer, []) { fail Flaw.second_answer }
+
+  Puzzle { swarm, outsider, answer }
+}
+
+// Tries every way to fill the remaining seats, which is 40,320 at most. It doesn't use
+// `distinct_brackets`, so a bracket that's missing from that list can't hide a second answer.
+fn has_second_answer(swarm: Swarm, outsider: Site, answer: [Site], seated: [Site]) -> Bool {
+  claim result or wins_only_by(swarm, outsider, answer, seated)
+
+  if seated.size == swarm.site_count {
+    return champion(swarm, seated) == outsider and not differs_only_by_swaps(seated, answer)
+  }
+
+  for next in 0..swarm.site_count {
+    invariant every tried in 0..next {
+      seated.has(tried) or wins_only_by(swarm, outsider, answer, seated + [Site(tried)])
+    }
+
+    if seated.has(next) { continue }
+    if has_second_answer(swarm, outsider, answer, seated + [Site(next)]) { return true }
+  }
+
+  proof some_site_is_next(swarm, outsider, answer, seated)
+  false
+}
+
+// Every way to finish a bracket puts some unseated site in its next seat.
+proof fn some_site_is_next(swarm: Swarm, outsider: Site, answer: [Site], seated: [Site]) {
+  require seated.size != swarm.site_count
+  require every next in 0..swarm.site_count {
+    seated.has(next) or wins_only_by(swarm, outsider, answer, seated + [Site(next)])
+  }
+
+  claim wins_only_by(swarm, outsider, answer, seated)
+
+  prove every seats: List<Site> {
+    if has_each_site_once(seats, swarm.site_count) and seated.is_prefix_of(seats) {
+      champion_of(swarm.groups, seats) != outsider or is_same_bracket(seats, answer)
+    }
+  } by {
+    next = seats[seated.size]
+    prove not seated.has(next)
+    prove (seated + [next]).is_prefix_of(seats)
+    prove wins_only_by(swarm, outsider, answer, seated + [next])
+  }
+}
