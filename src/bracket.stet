@@ -62,6 +62,10 @@ pub fn champion(swarm: Swarm, seats: [Site]) -> Site {
   if swarm.beats(left, right) { left } else { right }
 }
 
+pub fn brackets_won_by(swarm: Swarm, site: Site, brackets: [List<Site>]) -> List<List<Site>> {
+  brackets.filter(seats => champion(swarm, seats) == site)
+}
+
 pub fn differs_only_by_swaps(a: [Site], b: [Site]) -> Bool {
   claim result == is_same_bracket(a, b)
 

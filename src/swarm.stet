@@ -86,6 +86,13 @@ pub fn Swarm.first_choices(self, site: Site) -> Int {
   @groups.sum(group => if group.ranking.first() == site { Int(group.size) } else { 0 })
 }
 
+// Returns the site with the most first choices, or none if several share the lead.
+pub fn Swarm.favorite(self) -> Site? {
+  @sites().first_where(site => {
+    @sites().all(rival => rival == site or @first_choices(rival) < @first_choices(site))
+  })
+}
+
 // In every pairing each bee votes exactly once, and the vote isn't tied.
 pub proof fn no_vote_is_tied(swarm: Swarm, site: Site, rival: Site) {
   require site < swarm.site_count, rival < swarm.site_count, site != rival

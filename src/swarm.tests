@@ -28,3 +28,15 @@ test "a ranking has to list each site once" {
   rankings: List<List<Site>> = [[], [0, 1, 2], [0, 1, 2, 2], [0, 1, 2, 4], [0, 1, 2, 3, 4]]
   for ranking in rankings { expect Swarm.of(4, [Group { size: 3, ranking }]) is none }
 }
+
+test "a favorite has to lead alone" {
+  expect nine_bees().favorite() == 0
+
+  groups = [
+    Group { size: 3, ranking: [0, 1, 2, 3] },
+    Group { size: 3, ranking: [1, 2, 3, 0] },
+    Group { size: 1, ranking: [2, 3, 0, 1] },
+  ]
+  bees = Swarm.of(4, groups) else panic("the sample is valid")
+  expect bees.favorite() is none
+}

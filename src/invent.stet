@@ -1,0 +1,54 @@
+// Draws swarms at random until one of them makes a good puzzle.
+import random
+import ./bracket { brackets_won_by, distinct_brackets }
+import ./puzzle { Puzzle }
+import ./swarm { Group, GroupSize, Site, SiteCount, Swarm, first_sites }
+
+// It takes three groups for votes to go round in a circle, and seven ballots fill the page.
+pub type GroupCount = Int where 3 <= it <= 7
+
+// The same recipe always gives the same puzzle.
+pub data Recipe { seed: Int, site_count: SiteCount, group_count: GroupCount }
+
+// Small enough to add up in one's head.
+const group_sizes: List<GroupSize> = [3, 4, 5, 6, 7, 8, 9, 10, 11, 12, 13, 14, 15]
+
+pub fn invent(recipe: Recipe) -> Puzzle {
+  var rng = random.new(recipe.seed)
+  brackets = distinct_brackets(first_sites(recipe.site_count))
+  loop {
+    swarm = draw_swarm(edit rng, recipe) else continue
+    favorite = swarm.favorite() else continue
+    for outsider in swarm.sites() {
+      if not is_long_shot(swarm, outsider, favorite) { continue }
+      [answer] = brackets_won_by(swarm, outsider, brackets) else continue
+
+      // The key shows such a bracket beside the answer, to make the teacher's point.
+      if brackets_won_by(swarm, favorite, brackets).is_empty() { continue }
+
+      return Puzzle.of(swarm, outsider, answer) catch flaw {
+        panic("the search proposed a flawed puzzle: {flaw}")
+      }
+    }
+  }
+}
+
+// Returns none if two groups would have the same ranking, or if a vote could be tied.
+fn draw_swarm(edit rng: random.Rng, recipe: Recipe) -> Swarm? {
+  var groups = List<Group>()
+  for size in rng.sample(group_sizes, recipe.group_count) {
+    var ranking = first_sites(recipe.site_count)
+    rng.shuffle(edit ranking)
+    if groups.any(group => group.ranking == ranking) { return none }
+    groups.push(Group { size, ranking })
+  }
+
+  Swarm.of(recipe.site_count, groups)
+}
+
+// The spec only asks that the outsider isn't the favorite, but its win is more of a surprise if no
+// site has fewer first choices, and the favorite would beat it head to head.
+fn is_long_shot(swarm: Swarm, site: Site, favorite: Site) -> Bool {
+  swarm.beats(favorite, site)
+    and swarm.sites().all(rival => swarm.first_choices(site) <= swarm.first_choices(rival))
+}
