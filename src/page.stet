@@ -1,0 +1,74 @@
+// The frame that the sheet and the key share: a title, a banner, some sections and a footer.
+import markup
+import ./invent { Recipe }
+import ./svg { Font, Rect }
+
+// At 190 by 255 mm, a page fits on both A4 and Letter paper.
+const page_width = 760
+const page_height = 1020
+const margin = 20
+const sections_top = 132
+const sections_bottom = 994
+const heading_height = 28
+
+pub const content_width = page_width - 2 * margin
+
+// A drawing that's `content_width` wide, with its top left corner at the origin.
+pub data Figure { height: Int, drawing: Html }
+pub data Section { heading: Text, hint: Text, figure: Figure }
+
+pub data Page {
+  title: Text,
+  subtitle: Text,
+  banner: Text,
+  banner_note: Text,
+  sections: List<Section>,
+}
+
+pub fn Page.to_svg(self, recipe: Recipe) -> Text {
+  label = "Puzzle {recipe.seed} · {recipe.site_count} sites · {recipe.group_count} groups"
+  footer = svg.text(page_width / 2, 1004, label, Font { size: 11, color: svg.faint_ink }, :middle)
+  document: Html = """
+    <svg xmlns="http://www.w3.org/2000/svg" width="{page_width / 4}mm" height="{page_height / 4}mm" viewBox="0 0 {page_width} {page_height}" font-family="Helvetica, Arial, sans-serif">
+    <title>{@title}</title>
+    <rect width="{page_width}" height="{page_height}" fill="{svg.white}"/>
+    {@header()}{stacked(@sections)}{footer}</svg>
+
+    """
+  document.xml()
+}
+
+fn Page.header(self) -> Html {
+  svg.group("header", [
+    svg.text(margin, 32, @title, Font { size: 28, weight: :bold }),
+    svg.text(margin, 60, @subtitle, Font { size: 13 }),
+    svg.box(Rect { x: margin, y: 76, width: content_width, height: 54 }, svg.wax, svg.honey),
+    svg.text(margin + 14, 94, @banner, Font { size: 19, weight: :bold }),
+    svg.text(margin + 14, 116, @banner_note, Font { size: 13 }),
+  ])
+}
+
+// Puts the sections one below another, and shares out the spare height between them.
+fn stacked(sections: [Section]) -> List<Html> {
+  used = sections.sum(section => heading_height + section.figure.height)
+  spare =
+    Size.of(sections_bottom - sections_top - used) else panic("the sections overflow the page")
+  gap = spare / (sections.size + 1)
+
+  var parts = List<Html>(), y = sections_top + gap
+  for section in sections {
+    parts.push(svg.moved(margin, y, heading(section)))
+    parts.push(svg.moved(margin, y + heading_height, section.figure.drawing))
+    y += heading_height + section.figure.height + gap
+  }
+
+  parts
+}
+
+fn heading(section: Section) -> Html {
+  svg.group("heading", [
+    svg.text(0, 10, section.heading, Font { size: 15, weight: :bold }),
+    svg.text(content_width, 11, section.hint, Font { size: 12, color: svg.faint_ink }, :end),
+    svg.box(Rect { x: 0, y: 21, width: content_width, height: 1 }, svg.honey),
+  ])
+}

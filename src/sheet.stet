@@ -1,0 +1,25 @@
+// The reader's page. It's never given the answer, so it can't show it.
+import ./ballots
+import ./page { Page, Section }
+import ./sites
+import ./swarm { Site, Swarm }
+
+pub fn sheet(swarm: Swarm, outsider: Site) -> Page {
+  Page {
+    title: "Rig the Order of Voting",
+    subtitle: "{swarm.bee_count()} scout bees will choose a nest, two sites at a time. You decide the order of the votes.",
+    banner: "Make the {sites.name(outsider)} win.",
+    banner_note: "{first_place_support(swarm.first_choices(outsider))}, but one bracket will do it, and only one. Swapping the two sides of a vote changes nothing.",
+    sections: [
+      Section {
+        heading: "1. Read the ballots",
+        hint: "Offered two sites, every bee votes for the one that is higher on its group's ballot.",
+        figure: ballots.figure(swarm),
+      },
+    ],
+  }
+}
+
+fn first_place_support(bees: Int) -> Text {
+  if bees == 0 { "No bee ranks it first" } else { "Just {bees} bees rank it first" }
+}
