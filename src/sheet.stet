@@ -1,5 +1,6 @@
 // The reader's page. It's never given the answer, so it can't show it.
 import ./ballots
+import ./diagram
 import ./page { Page, Section }
 import ./sites
 import ./swarm { Site, Swarm }
@@ -15,6 +16,11 @@ pub fn sheet(swarm: Swarm, outsider: Site) -> Page {
         heading: "1. Read the ballots",
         hint: "Offered two sites, every bee votes for the one that is higher on its group's ballot.",
         figure: ballots.figure(swarm),
+      },
+      Section {
+        heading: "2. Fill the bracket",
+        hint: "Write a different site in each shaded box. The winner of each vote moves down.",
+        figure: diagram.empty(swarm.site_count, outsider),
       },
     ],
   }

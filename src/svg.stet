@@ -34,6 +34,18 @@ pub fn box(rect: Rect, fill: Str, outline: Str = "none") -> Html {
     """
 }
 
+pub fn dashed_box(rect: Rect) -> Html {
+  "<g stroke-dasharray=\"4 3\">\n{box(rect, white, faint_ink)}</g>\n"
+}
+
+pub fn polyline(points: [(Int, Int)], color: Str, width: Int) -> Html {
+  coordinates = points.map(((x, y)) => "{x},{y}").join(" ")
+  """
+    <polyline points="{coordinates}" fill="none" stroke="{color}" stroke-width="{width}" stroke-linejoin="round"/>
+
+    """
+}
+
 // `name` says what the parts are, for someone who opens the file in an editor.
 pub fn group(name: Str, parts: [Html]) -> Html { "<g class=\"{name}\">\n{Html.join(parts)}</g>\n" }
 
