@@ -2,10 +2,11 @@
 import cli
 import io
 import ./invent { GroupCount, Recipe, invent }
+import ./key { key }
 import ./sheet { sheet }
 import ./swarm { SiteCount }
 
-// Makes a voting puzzle, and saves it as SVG.
+// Makes a voting puzzle, and saves its sheet and its key as SVG.
 data Options {
   seed: Seed?,             // the puzzle's number, to make it again (default: a random one)
   sites: SiteCount = 6,    // how many nest sites
@@ -23,9 +24,11 @@ fn save_puzzle(recipe: Recipe, folder: Path) {
 
   // The name holds the whole recipe, so one puzzle's page never replaces another's.
   stem = "bees-{recipe.seed}-{recipe.site_count}x{recipe.group_count}"
-  path: Path = "{folder}/{stem}-sheet.svg"
-  io.save(path, sheet(puzzle.swarm, puzzle.outsider).to_svg(recipe))
-  Console.print("{path}")
+  sheet_path: Path = "{folder}/{stem}-sheet.svg"
+  key_path: Path = "{folder}/{stem}-key.svg"
+  io.save(sheet_path, sheet(puzzle.swarm, puzzle.outsider).to_svg(recipe))
+  io.save(key_path, key(puzzle).to_svg(recipe))
+  Console.print("{sheet_path}\n{key_path}")
 }
 
 fn main() -> u8 {

@@ -10,8 +10,9 @@ fn saved(path: Str) -> Text { read_file(path) else panic("{path} wasn't saved") 
 test "a puzzle is saved under its recipe, in a folder that's made for it" with scenarios {
   with_tool(() => {
     expect run_command("--seed 7 --sites 5 --groups 4 --out class")
-      == CommandResult { stdout: "class/bees-7-5x4-sheet.svg\n" }
+      == CommandResult { stdout: "class/bees-7-5x4-sheet.svg\nclass/bees-7-5x4-key.svg\n" }
     expect saved("class/bees-7-5x4-sheet.svg").contains("Puzzle 7 · 5 sites · 4 groups")
+    expect saved("class/bees-7-5x4-key.svg").contains("Puzzle 7 · 5 sites · 4 groups")
   })
 }
 

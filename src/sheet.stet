@@ -1,6 +1,7 @@
 // The reader's page. It's never given the answer, so it can't show it.
 import ./ballots
 import ./diagram
+import ./grid
 import ./page { Page, Section }
 import ./sites
 import ./swarm { Site, Swarm }
@@ -18,7 +19,12 @@ pub fn sheet(swarm: Swarm, outsider: Site) -> Page {
         figure: ballots.figure(swarm),
       },
       Section {
-        heading: "2. Fill the bracket",
+        heading: "2. Count the pairings you need",
+        hint: "Votes for the row's site, then for the column's. One pairing is done for you.",
+        figure: grid.worksheet(swarm),
+      },
+      Section {
+        heading: "3. Fill the bracket",
         hint: "Write a different site in each shaded box. The winner of each vote moves down.",
         figure: diagram.empty(swarm.site_count, outsider),
       },

@@ -26,6 +26,15 @@ pub fn chip(site: Site, rect: Rect) -> Html {
   ])
 }
 
+// Draws the site's initial, for where its name won't fit.
+pub fn badge(site: Site, rect: Rect) -> Html {
+  font = Font { size: 14, weight: :bold }
+  svg.group("site", [
+    svg.box(rect, Nest.all[site].tint),
+    svg.text(rect.center_x(), rect.center_y(), name(site)[..1], font, :middle),
+  ])
+}
+
 test "every site has a name with its own initial" {
   expect List.filled_by(8, site => name(Site(site))[..1]).join("") == "ABCDEFGH"
 }
