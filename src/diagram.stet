@@ -1,10 +1,10 @@
 // Draws a bracket, with its seats along the top and its champion at the bottom.
 import markup
-import ./bracket { left_size }
+import ./bracket { champion, left_size }
 import ./page { Figure, content_width }
 import ./sites
 import ./svg { Font, Rect }
-import ./swarm { Site, SiteCount }
+import ./swarm { Site, SiteCount, Swarm }
 
 const box_height = 30
 const row_pitch = 62
@@ -29,6 +29,44 @@ pub fn empty(site_count: SiteCount, outsider: Site) -> Figure {
 
   parts.push(crowned(outsider, layout.final.rect))
   Figure { height: layout.final.rect.bottom() + 4, drawing: svg.group("bracket", parts) }
+}
+
+// Draws each vote's sites and tally, with a heavy line from its winner.
+pub fn played(swarm: Swarm, seats: [Site]) -> Figure {
+  require seats.size == swarm.site_count
+
+  layout = lay_out(swarm.site_count)
+  var parts = List<Html>()
+  for vote in layout.votes {
+    left = champion(swarm, seats[vote.left.from..vote.left.to])
+    right = champion(swarm, seats[vote.right.from..vote.right.to])
+    left_side = entrant(swarm, left, right, vote.left, vote.winner)
+    right_side = entrant(swarm, right, left, vote.right, vote.winner)
+
+    // The two lines end together, so the winner's is drawn last.
+    parts.extend(
+      if swarm.beats(left, right) { [right_side, left_side] } else { [left_side, right_side] }
+    )
+  }
+
+  parts.push(crowned(champion(swarm, seats), layout.final.rect))
+  Figure { height: layout.final.rect.bottom() + 4, drawing: svg.group("bracket", parts) }
+}
+
+// Draws one side of a vote. `next` is where the vote's winner goes.
+fn entrant(swarm: Swarm, site: Site, rival: Site, slot: Slot, next: Slot) -> Html {
+  (line, font) = if swarm.beats(site, rival) {
+    (link(slot, next, svg.ink, 3), Font { size: 13, weight: :bold })
+  } else {
+    (link(slot, next, svg.pencil, 1), Font { size: 13, color: svg.faint_ink })
+  }
+
+  votes = "{swarm.votes(site, rival)}"
+  svg.group("entrant", [
+    line,
+    sites.chip(site, slot.rect),
+    svg.text(slot.rect.center_x() + 6, slot.rect.bottom() + 10, votes, font),
+  ])
 }
 
 fn lay_out(site_count: SiteCount) -> Layout {
@@ -57,11 +95,11 @@ fn place(edit votes: List<Vote>, site_count: SiteCount, from: Size, to: Size, ro
   winner
 }
 
-fn link(entrant: Slot, winner: Slot, color: Str, width: Int) -> Html {
+fn link(slot: Slot, winner: Slot, color: Str, width: Int) -> Html {
   bend = winner.rect.y - 11
   points = [
-    (entrant.rect.center_x(), entrant.rect.bottom()),
-    (entrant.rect.center_x(), bend),
+    (slot.rect.center_x(), slot.rect.bottom()),
+    (slot.rect.center_x(), bend),
     (winner.rect.center_x(), bend),
     (winner.rect.center_x(), winner.rect.y),
   ]

@@ -1,4 +1,5 @@
 import ./printed { texts }
+import ./samples { nine_bees }
 
 fn seat_ranges(site_count: SiteCount) -> List<(Int, Int, Int)> {
   lay_out(site_count).votes.map(vote => (vote.left.from, vote.right.from, vote.right.to))
@@ -26,4 +27,13 @@ test "an empty bracket has a seat for each site, and names only the outsider" {
   drawing = empty(site_count, 2).drawing
   expect drawing.text().count("class=\"seat\"") == site_count
   expect texts(drawing.text()) == ["Chimney", "The new nest!"]
+}
+
+test "a played bracket shows each vote's loser and winner, with their tallies" {
+  expect texts(played(nine_bees(), [0, 1, 2, 3]).drawing.text()) == [
+    "Attic", "4", "Barrel", "5",
+    "Chimney", "2", "Dovecote", "7",
+    "Barrel", "3", "Dovecote", "6",
+    "Dovecote", "The new nest!",
+  ]
 }

@@ -1,13 +1,19 @@
 // The teacher's page.
+import ./bracket { brackets_won_by, distinct_brackets }
+import ./diagram
 import ./grid
 import ./page { Page, Section }
 import ./puzzle { Puzzle }
 import ./sites
-import ./bracket { distinct_brackets }
 
 pub fn key(puzzle: Puzzle) -> Page {
   swarm = puzzle.swarm
   brackets = distinct_brackets(swarm.sites())
+  favorite = swarm.favorite() else panic("an invented puzzle has a favorite")
+  [other_order, ..] = brackets_won_by(swarm, favorite, brackets) else {
+    panic("an invented puzzle's favorite wins some bracket")
+  }
+
   Page {
     title: "Key: Rig the Order of Voting",
     subtitle: "None of the {swarm.bee_count()} bees ever changes its mind. Only the order of the votes changes.",
@@ -15,9 +21,19 @@ pub fn key(puzzle: Puzzle) -> Page {
     banner_note: "An answer is right if it has the same contests in the same rounds, whichever side each is written on.",
     sections: [
       Section {
+        heading: "The answer",
+        hint: "Under each site is the number of bees that vote for it in that contest.",
+        figure: diagram.played(swarm, puzzle.answer),
+      },
+      Section {
         heading: "Every tally",
         hint: "Votes for the row's site, then for the column's. The row's wins are in bold.",
         figure: grid.complete(swarm),
+      },
+      Section {
+        heading: "The same bees, in another order",
+        hint: "Now the {sites.name(favorite)} wins. It has the most first choices, with {swarm.first_choices(favorite)}.",
+        figure: diagram.played(swarm, other_order),
       },
     ],
   }
