@@ -6,7 +6,7 @@ import ./svg { Font, Rect }
 import ./swarm { Group, Swarm }
 
 // A group is named for the flowers that it works.
-const flowers = ["Clover", "Thistle", "Poppy", "Lavender", "Sage", "Marigold", "Violet"]
+const flowers = ["Clover", "Thistle", "Poppy", "Lilac", "Sage", "Aster", "Violet"]
 const ordinals = ["1st", "2nd", "3rd", "4th", "5th", "6th", "7th", "8th"]
 
 const ordinals_width = 26

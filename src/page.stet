@@ -1,5 +1,6 @@
 // The frame that the sheet and the key share: a title, a banner, some sections and a footer.
 import markup
+import ./art
 import ./invent { Recipe }
 import ./svg { Font, Rect }
 
@@ -40,6 +41,7 @@ pub fn Page.to_svg(self, recipe: Recipe) -> Text {
 
 fn Page.header(self) -> Html {
   svg.group("header", [
+    svg.moved(page_width - margin - 230, 2, art.scout()),
     svg.text(margin, 32, @title, Font { size: 28, weight: :bold }),
     svg.text(margin, 60, @subtitle, Font { size: 13 }),
     svg.box(Rect { x: margin, y: 76, width: content_width, height: 54 }, svg.wax, svg.honey),
