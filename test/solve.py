@@ -1,0 +1,162 @@
+#!/usr/bin/env python3
+"""Solves the built program's sheets as a reader would, and marks its keys.
+
+It shares nothing with the program. It takes the ballots from where their words are printed and the
+bracket's shape from the lines that are drawn, and then tries every way to fill that bracket.
+"""
+import itertools
+import os
+import subprocess
+import xml.etree.ElementTree as ElementTree
+
+SVG = "{http://www.w3.org/2000/svg}"
+
+
+def parts(element, name):
+    return [group for group in element.iter(SVG + "g") if group.get("class") == name]
+
+
+def placed_words(element):
+    texts = element.iter(SVG + "text")
+    return sorted((int(text.get("y")), int(text.get("x")), text.text) for text in texts)
+
+
+def words(element):
+    """The words from top to bottom, and then from left to right."""
+    return [word for _, _, word in placed_words(element)]
+
+
+def ends(line):
+    points = [tuple(map(int, point.split(","))) for point in line.get("points").split()]
+    return points[0], points[-1]
+
+
+def outlet(element):
+    """The middle of a box's bottom edge, where its line starts."""
+    rect = next(element.iter(SVG + "rect"))
+    x, y, width, height = (int(rect.get(name)) for name in ("x", "y", "width", "height"))
+    return x + width // 2, y + height
+
+
+def read_votes(bracket):
+    """Each vote as (left box, right box, winner's box), from the first round to the final."""
+    box_height = 30
+    feeders = {}
+    for line in bracket.iter(SVG + "polyline"):
+        start, (x, y) = ends(line)
+        feeders.setdefault((x, y + box_height), []).append(start)
+    votes = [(*sorted(starts), box) for box, starts in feeders.items()]
+    return sorted(votes, key=lambda vote: (vote[2][1], vote[2][0]))
+
+
+class Sheet:
+    def __init__(self, page):
+        cards = [words(card) for card in parts(page, "ballot")]
+        self.ballots = [(int(size.split()[0]), ranking) for _, size, *ranking in cards]
+        self.sites = sorted(self.ballots[0][1])
+        assert all(sorted(ranking) == self.sites for _, ranking in self.ballots)
+
+        self.tally = {
+            (a, b): sum(size for size, ranks in self.ballots if ranks.index(a) < ranks.index(b))
+            for a, b in itertools.permutations(self.sites, 2)
+        }
+        self.first_choices = {
+            site: sum(size for size, ranking in self.ballots if ranking[0] == site)
+            for site in self.sites
+        }
+        [self.outsider] = [site for site in self.sites if f"Make the {site} win." in words(page)]
+
+        [bracket] = parts(page, "bracket")
+        assert sorted(words(bracket)) == sorted([self.outsider, "The new nest!"])
+        self.votes = read_votes(bracket)
+        self.seats = [outlet(seat) for seat in parts(bracket, "seat")]
+        assert len(self.seats) == len(self.sites) == len(self.votes) + 1
+
+    def beats(self, a, b):
+        return self.tally[a, b] > self.tally[b, a]
+
+    def play(self, seating):
+        """Returns the site in each box, the champion, and who met whom on which row."""
+        boxes, contests = dict(zip(self.seats, seating)), set()
+        for left, right, winner in self.votes:
+            a, b = boxes[left], boxes[right]
+            boxes[winner] = a if self.beats(a, b) else b
+            contests.add((winner[1], min(a, b), max(a, b)))
+        return boxes, boxes[winner], frozenset(contests)
+
+    def brackets_won(self):
+        won = {site: set() for site in self.sites}
+        for seating in itertools.permutations(self.sites):
+            _, champion, contests = self.play(seating)
+            won[champion].add(contests)
+        return won
+
+
+def mark_bracket(sheet, bracket):
+    """Checks each box and tally of one of the key's brackets, and returns its champion."""
+    assert read_votes(bracket) == sheet.votes
+    shown = {outlet(entrant): words(entrant) for entrant in parts(bracket, "entrant")}
+    seating = [shown[seat][0] for seat in sheet.seats]
+    assert sorted(seating) == sheet.sites
+
+    boxes, champion, _ = sheet.play(seating)
+    for left, right, _ in sheet.votes:
+        for box, other in (left, right), (right, left):
+            assert shown[box] == [boxes[box], str(sheet.tally[boxes[box], boxes[other]])]
+    assert words(parts(parts(bracket, "champion")[0], "site")[0]) == [champion]
+    return champion
+
+
+def mark_grid(sheet, page):
+    """Checks each tally against its row and column, and returns how many there are."""
+    by_initial = {site[0]: site for site in sheet.sites}
+    badges = parts(parts(page, "columns")[0], "site")
+    columns = {outlet(badge)[0]: by_initial[words(badge)[0]] for badge in badges}
+    pairings = set()
+    for row in parts(page, "row"):
+        [site] = words(parts(row, "site")[0])
+        for cell in parts(row, "tally"):
+            rival = columns[outlet(cell)[0]]
+            assert words(cell) == [f"{sheet.tally[site, rival]}–{sheet.tally[rival, site]}"]
+            is_bold = cell.find(SVG + "text").get("font-weight") == "bold"
+            assert is_bold == sheet.beats(site, rival)
+            pairings.add((site, rival))
+    return len(pairings)
+
+
+def check(seed, site_count, group_count):
+    options = ["--seed", str(seed), "--sites", str(site_count), "--groups", str(group_count)]
+    print(*options)
+    paths = subprocess.check_output([os.environ["PROGRAM"], *options], text=True, timeout=60)
+    page, key = (ElementTree.parse(path).getroot() for path in paths.splitlines())
+    sheet = Sheet(page)
+    assert (len(sheet.sites), len(sheet.ballots)) == (site_count, group_count)
+
+    # The spec's promises.
+    assert all(votes != sheet.tally[b, a] for (a, b), votes in sheet.tally.items())
+    assert sheet.first_choices[sheet.outsider] < max(sheet.first_choices.values())
+    won = sheet.brackets_won()
+    assert len(won[sheet.outsider]) == 1
+
+    assert mark_grid(sheet, page) == 2
+    assert mark_grid(sheet, key) == len(sheet.tally)
+    favorite = max(sheet.sites, key=sheet.first_choices.get)
+    champions = [mark_bracket(sheet, bracket) for bracket in parts(key, "bracket")]
+    assert champions == [sheet.outsider, favorite]
+
+    rows = [words(parts(row, "site")[0])[0] for row in parts(key, "row")]
+    wins = {a: sum(sheet.beats(a, b) for b in rows if b != a) for a in rows}
+    assert [words(column) for column in parts(key, "totals")] == [
+        ["First", "choices"] + [str(sheet.first_choices[site]) for site in rows],
+        ["Pairings", "won"] + [str(wins[site]) for site in rows],
+        ["Brackets", "won"] + [str(len(won[site])) for site in rows],
+    ]
+    total = sum(map(len, won.values()))
+    assert f"The {sheet.outsider} wins just 1 of the {total} brackets." in words(key)
+    bees = sum(size for size, _ in sheet.ballots)
+    assert any(line.startswith(f"{bees} scout bees") for line in words(page))
+
+
+for site_count, group_count in itertools.product(range(4, 9), range(3, 8)):
+    for seed in range(2 if site_count == 8 else 6):
+        check(seed, site_count, group_count)
