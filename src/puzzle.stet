@@ -53,6 +53,7 @@ fn has_second_answer(swarm: Swarm, outsider: Site, answer: [Site], seated: [Site
   }
 
   for next in 0..swarm.site_count {
+    // No site that has been tried in the next seat leads to a second answer.
     invariant every tried in 0..next {
       seated.has(tried) or wins_only_by(swarm, outsider, answer, seated + [Site(tried)])
     }
@@ -81,7 +82,5 @@ proof fn some_site_is_next(swarm: Swarm, outsider: Site, answer: [Site], seated:
   } by {
     next = seats[seated.size]
     prove not seated.has(next)
-    prove (seated + [next]).is_prefix_of(seats)
-    prove wins_only_by(swarm, outsider, answer, seated + [next])
   }
 }
