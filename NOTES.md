@@ -15,3 +15,11 @@
 4. No other bracket makes the named site win, apart from swaps that leave the same contests.
 5. The named site never has the most first choices, even jointly.
 6. The key belongs to its sheet, and the sheet doesn't give the answer away.
+
+## Other rules
+- The bracket is as even as it can be. With 5, 6 or 7 sites, some seats skip the first round.
+- Groups have 3 to 15 bees. No two have the same size or the same ranking, and the total is odd.
+- One site, the favorite, has more first choices than any other, and it wins at least one bracket.
+- No site has fewer first choices than the named one, which also loses head to head to the favorite.
+- The sheet's grid has one pairing filled in as an example, which is always the Attic and the Barrel.
+- Making a puzzle again replaces its two files. If the key can't be saved, the sheet stays.
