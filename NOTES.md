@@ -15,6 +15,8 @@
 4. No other bracket makes the named site win, apart from swaps that leave the same contests.
 5. The named site never has the most first choices, even jointly.
 6. The key belongs to its sheet, and the sheet doesn't give the answer away.
+7. A number, with the same sites and groups, gives the same puzzle in every release, so that a
+   teacher can make the key for a sheet that was printed earlier.
 
 ## Other rules
 - The bracket is as even as it can be. With 5, 6 or 7 sites, some seats skip the first round.

@@ -1,3 +1,5 @@
+import ./sites
+
 fn expect_good_puzzle(recipe: Recipe) {
   puzzle = invent(recipe)
   swarm = puzzle.swarm
@@ -26,4 +28,48 @@ test "a seed repeats its puzzle, and other seeds give others" {
   puzzles = List.filled_by(40, seed => invent(Recipe { ..recipe, seed }))
   expect Set.of(puzzles.map(puzzle => puzzle.swarm.groups)).size == 40
   expect Set.of(puzzles.map(puzzle => puzzle.outsider)).size == 6
+}
+
+// Writes the outsider, and then each group's size and ranking, with an initial for each site.
+fn summary(seed: Int, site_count: SiteCount, group_count: GroupCount) -> Text {
+  puzzle = invent(Recipe { seed, site_count, group_count })
+  ballots = puzzle.swarm.groups.map(group => "{group.size}{initials(group.ranking)}")
+  "{initials([puzzle.outsider])}: {ballots.join(" ")}"
+}
+
+fn initials(listed: [Site]) -> Text { listed.map(site => sites.name(site)[..1]).join("") }
+
+// These were read from printed sheets. If one changes, a teacher can no longer make the key for a
+// sheet that was printed earlier, so mend the search and leave this table as it is.
+test summary {
+  1, 4, 3                   => "D: 9ADCB 15BDCA 13CBDA"
+  1, 4, 4                   => "B: 9ABCD 5DACB 3BDAC 14CBAD"
+  1, 4, 5                   => "A: 5BCAD 3ACBD 9CDAB 4DBAC 10DABC"
+  1, 4, 6                   => "B: 10DBAC 5BCAD 11DABC 4ABDC 13CDBA 8ACBD"
+  1, 4, 7                   => "B: 14DBAC 4ABDC 7BDAC 15ACBD 11CBAD 6CADB 10CBDA"
+  1, 5, 3                   => "E: 11CBADE 13BDEAC 7DECAB"
+  1, 5, 4                   => "B: 4DBEAC 12CDBAE 10ABCDE 15DEABC"
+  1, 5, 5                   => "C: 11DEBCA 12ECBDA 10ADBEC 4CBDAE 6BCADE"
+  1, 5, 6                   => "D: 7ABDEC 9BCDEA 12BDACE 14CEDAB 6EABCD 3CABED"
+  1, 5, 7                   => "D: 5CDAEB 9BAEDC 15ECDAB 8CDEAB 4AEBDC 7CDABE 3BDCAE"
+  1, 6, 3                   => "C: 10FCDABE 14BEFDAC 11ABCEDF"
+  1, 6, 4                   => "C: 8BDCAFE 6FBEADC 9BEDAFC 14ACFEBD"
+  1, 6, 5                   => "E: 5ABEDCF 6ADBCFE 8CDABEF 4AFEBDC 14BFEDAC"
+  1, 6, 6                   => "B: 13FDCEAB 14ABCDEF 7DAECFB 3FCBAED 10EBCAFD 12EAFBCD"
+  1, 6, 7                   => "E: 9BDEFAC 6FABECD 3FAEBCD 12CFBDEA 4DECABF 14DCFEAB 5AEDCFB"
+  1, 7, 3                   => "F: 13DAEBCGF 14GABFDEC 8BCFEGDA"
+  1, 7, 4                   => "C: 8FCGBADE 9DEACFBG 5BFECDAG 7GDFEBAC"
+  1, 7, 5                   => "A: 5BDEFGCA 8FGABDCE 11FBGAECD 3BCEGADF 14CEGABDF"
+  1, 7, 6                   => "G: 3DEBFCGA 8BEDAFGC 11AGFEDBC 6BDAFECG 10DACGEBF 15FCGEDAB"
+  1, 7, 7                   => "C: 4ACDGEFB 11GDCFABE 14BACEGFD 10DFAEBGC 5EGBFADC 12DABGCFE 13EFBADGC"
+  1, 8, 3                   => "D: 13GCBDHFAE 12HEBAFGCD 6EDCAHBGF"
+  1, 8, 4                   => "G: 3BFADGCEH 13FGCABHDE 4BDFCAEHG 9HCDBFAGE"
+  1, 8, 5                   => "B: 12HCBEGDAF 4ECDHBAFG 13DAFBHEGC 7FGHEADBC 5FDGCBEAH"
+  1, 8, 6                   => "A: 8CHAGEDFB 12EDBAGCFH 9DHGFEACB 3FDCAGBHE 4FHEGABCD 11FDABHEGC"
+  1, 8, 7                   => "G: 15FDGHCBAE 6FCDEGABH 14DHBFACGE 4EHDCGFBA 9CGAHEBFD 10AGFHCDBE 13BCAFGDEH"
+  0, 6, 5                   => "E: 5BDACFE 9FBEACD 13AEDFCB 7CBFADE 3BCEADF"
+  7, 8, 7                   => "A: 6DGAHBCEF 14BDFGHEAC 10GCDHEFAB 11HAEBDGCF 4FHACEDBG 15EFHGACBD 7FCAHBGDE"
+  999999, 6, 5              => "E: 8DAEFBC 6ADFBEC 4CABDFE 13BDEFCA 10FCBAED"
+  4294967296, 6, 5          => "D: 6CEFBAD 14ADBCFE 8BFCAED 10CEADBF 3ECADFB"
+  9223372036854775807, 6, 5 => "C: 6AFDCBE 5BECAFD 11FCDABE 14DEACFB 7AEDBCF"
 }

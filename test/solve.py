@@ -4,6 +4,7 @@
 It shares nothing with the program. It takes the ballots from where their words are printed and the
 bracket's shape from the lines that are drawn, and then tries every way to fill that bracket.
 """
+import hashlib
 import itertools
 import os
 import subprocess
@@ -125,6 +126,7 @@ def mark_grid(sheet, page):
 
 
 def check(seed, site_count, group_count):
+    """Makes a puzzle, checks both of its pages and returns its sheet."""
     options = ["--seed", str(seed), "--sites", str(site_count), "--groups", str(group_count)]
     print(*options)
     paths = subprocess.check_output([os.environ["PROGRAM"], *options], text=True, timeout=60)
@@ -155,8 +157,14 @@ def check(seed, site_count, group_count):
     assert f"The {sheet.outsider} wins just 1 of the {total} brackets." in words(key)
     bees = sum(size for size, _ in sheet.ballots)
     assert any(line.startswith(f"{bees} scout bees") for line in words(page))
+    return sheet
 
 
+fingerprint = hashlib.sha256()
 for site_count, group_count in itertools.product(range(4, 9), range(3, 8)):
     for seed in range(2 if site_count == 8 else 6):
-        check(seed, site_count, group_count)
+        sheet = check(seed, site_count, group_count)
+        fingerprint.update(repr((sheet.outsider, sheet.ballots)).encode())
+
+# Sheets that have been printed need their keys, so these numbers have to keep their puzzles.
+assert fingerprint.hexdigest()[:16] == "fddd843d813c2bc0", "a number gives a different puzzle"
