@@ -3,6 +3,7 @@ import random
 import ./bracket { brackets_won_by, distinct_brackets }
 import ./puzzle { Puzzle }
 import ./swarm { Group, GroupSize, Site, SiteCount, Swarm, first_sites }
+import ./swarm { bees_preferring, bees_ranking_first, leads_alone }
 
 // It takes three groups for votes to go round in a circle, and seven ballots fill the page.
 pub type GroupCount = Int where 3 <= it <= 7
@@ -13,7 +14,33 @@ pub data Recipe { seed: Int, site_count: SiteCount, group_count: GroupCount }
 // Small enough to add up in one's head.
 const group_sizes: List<GroupSize> = [3, 4, 5, 6, 7, 8, 9, 10, 11, 12, 13, 14, 15]
 
+// Each group has 3 to 15 bees, and no two have the same size or the same ranking.
+pub spec fn are_small_and_varied(groups: [Group]) -> Bool {
+  every i in 0..groups.size {
+    3 <= groups[i].size <= 15 and every j in 0..i {
+      groups[j].size != groups[i].size and groups[j].ranking != groups[i].ranking
+    }
+  }
+}
+
 pub fn invent(recipe: Recipe) -> Puzzle {
+  claim result.swarm.site_count == recipe.site_count
+  claim result.swarm.groups.size == recipe.group_count
+  claim are_small_and_varied(result.swarm.groups)
+
+  // No site has fewer first choices than the outsider.
+  claim every site in 0..recipe.site_count {
+    bees_ranking_first(result.swarm.groups, site)
+      >= bees_ranking_first(result.swarm.groups, result.outsider)
+  }
+
+  // There's a favorite, which beats the outsider head to head.
+  claim any favorite: Site {
+    leads_alone(result.swarm, favorite)
+      and bees_preferring(result.swarm.groups, favorite, result.outsider)
+        > bees_preferring(result.swarm.groups, result.outsider, favorite)
+  }
+
   var rng = random.new(recipe.seed)
   brackets = distinct_brackets(first_sites(recipe.site_count))
   loop {
@@ -35,6 +62,12 @@ pub fn invent(recipe: Recipe) -> Puzzle {
 
 // Returns none if two groups would have the same ranking, or if a vote could be tied.
 fn draw_swarm(edit rng: random.Rng, recipe: Recipe) -> Swarm? {
+  claim if result is some(swarm) {
+    swarm.site_count == recipe.site_count
+      and swarm.groups.size == recipe.group_count
+      and are_small_and_varied(swarm.groups)
+  }
+
   var groups = List<Group>()
   for size in rng.sample(group_sizes, recipe.group_count) {
     var ranking = first_sites(recipe.site_count)

@@ -6,6 +6,8 @@ fn expect_good_puzzle(recipe: Recipe) {
   outsider = puzzle.outsider
   expect swarm.site_count == recipe.site_count
   expect Set.of(swarm.groups.map(group => group.ranking)).size == recipe.group_count
+  expect Set.of(swarm.groups.map(group => group.size)).size == recipe.group_count
+  expect swarm.groups.all(group => 3 <= group.size <= 15)
 
   favorite = swarm.favorite() else panic("no site leads alone")
   expect swarm.beats(favorite, outsider)

@@ -38,6 +38,13 @@ pub spec fn bees_ranking_first(groups: [Group], site: Site) -> Int {
   groups.sum(group => if group.ranking.first() == site { group.size } else { 0 })
 }
 
+pub spec fn leads_alone(swarm: Swarm, site: Site) -> Bool {
+  site < swarm.site_count and every rival in 0..swarm.site_count {
+    rival == site
+      or bees_ranking_first(swarm.groups, rival) < bees_ranking_first(swarm.groups, site)
+  }
+}
+
 pub fn lists_each_site_once(sites: [Site], site_count: SiteCount) -> Bool {
   claim result == has_each_site_once(sites, site_count)
 
@@ -50,6 +57,9 @@ pub fn lists_each_site_once(sites: [Site], site_count: SiteCount) -> Bool {
 // Returns none if a ranking is incomplete, or if there's an even number of bees.
 pub fn Swarm.of(site_count: SiteCount, groups: [Group]) -> Swarm? {
   claim if result is some(swarm) { swarm.site_count == site_count and swarm.groups == groups }
+  claim (result is not none)
+    == (groups.sum(group => group.size) % 2 == 1
+      and every group in groups { has_each_site_once(group.ranking, site_count) })
 
   if not groups.all(group => lists_each_site_once(group.ranking, site_count)) { return none }
   if groups.sum(group => Int(group.size)) % 2 == 0 { return none }
@@ -60,7 +70,11 @@ pub fn first_sites(count: SiteCount) -> List<Site> { List.filled_by(count, index
 
 pub fn Swarm.sites(self) -> List<Site> { first_sites(@site_count) }
 
-pub fn Swarm.bee_count(self) -> Int { @groups.sum(group => Int(group.size)) }
+pub fn Swarm.bee_count(self) -> Int {
+  claim result == @groups.sum(group => group.size)
+
+  @groups.sum(group => Int(group.size))
+}
 
 fn Group.prefers(self, site: Site, rival: Site) -> Bool {
   site_at = @ranking.find(site) else return false
@@ -88,6 +102,8 @@ pub fn Swarm.first_choices(self, site: Site) -> Int {
 
 // Returns the site with the most first choices, or none if several share the lead.
 pub fn Swarm.favorite(self) -> Site? {
+  claim every site: Site { (result == site) == leads_alone(self, site) }
+
   @sites().first_where(site => {
     @sites().all(rival => rival == site or @first_choices(rival) < @first_choices(site))
   })
