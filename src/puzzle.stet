@@ -1,6 +1,8 @@
 // A puzzle that keeps the spec's promises. Only `Puzzle.of` can make one, so the search that
 // proposes puzzles needs no proof of its own.
 import ./bracket { champion, champion_of, differs_only_by_swaps, is_same_bracket }
+import ./bracket { swaps_keep_the_champion }
+import ./contests { has_same_contests, same_contests_is_same_bracket }
 import ./swarm { Site, Swarm, bees_ranking_first, has_each_site_once, lists_each_site_once }
 
 pub type Puzzle {
@@ -22,6 +24,18 @@ pub spec fn wins_only_by(swarm: Swarm, outsider: Site, answer: [Site], seated: [
     if has_each_site_once(seats, swarm.site_count) and seated.is_prefix_of(seats) {
       champion_of(swarm.groups, seats) != outsider or is_same_bracket(seats, answer)
     }
+  }
+}
+
+// A teacher who marks by the key accepts every bracket that makes the outsider win, and no other.
+pub proof fn the_key_marks_fairly(puzzle: Puzzle, seats: List<Site>) {
+  require has_each_site_once(seats, puzzle.swarm.site_count)
+  claim has_same_contests(puzzle.swarm.groups, seats, puzzle.answer)
+    == (champion_of(puzzle.swarm.groups, seats) == puzzle.outsider)
+
+  same_contests_is_same_bracket(puzzle.swarm, seats, puzzle.answer)
+  if is_same_bracket(seats, puzzle.answer) {
+    swaps_keep_the_champion(puzzle.swarm, seats, puzzle.answer)
   }
 }
 

@@ -21,9 +21,13 @@ pub spec fn has_each_site_once(sites: [Site], site_count: Int) -> Bool {
     and every site in 0..site_count {
       any listed in sites { listed == site }
     }
-    and every i in 0..sites.size {
-      every j in 0..i { sites[j] != sites[i] }
-    }
+    and has_no_repeats(sites)
+}
+
+pub spec fn has_no_repeats(sites: [Site]) -> Bool {
+  every i in 0..sites.size {
+    every j in 0..i { sites[j] != sites[i] }
+  }
 }
 
 pub spec fn ranks_above(ranking: [Site], site: Site, rival: Site) -> Bool {
