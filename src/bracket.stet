@@ -1,6 +1,8 @@
 // Knockout brackets. A filled bracket is its list of seats, from left to right. Its final is
 // between the champions of its two halves, and the left half has the odd seat, if there is one.
-import ./swarm { Site, Swarm, Group, bees_preferring, no_vote_is_tied }
+import ./swarm { Site, Swarm, Group, bees_preferring, has_no_repeats, no_vote_is_tied }
+
+part proofs/listing
 
 pub fn left_size(seat_count: Size) -> Size { (seat_count + 1) / 2 }
 
@@ -80,28 +82,89 @@ pub fn differs_only_by_swaps(a: [Site], b: [Site]) -> Bool {
     and differs_only_by_swaps(a[middle..], b[..middle])
 }
 
+pub spec fn is_drawn_from(chosen: [Site], sites: [Site]) -> Bool {
+  has_no_repeats(chosen) and every site in chosen { sites.has(site) }
+}
+
+pub spec fn is_seating_of(seats: [Site], sites: [Site]) -> Bool {
+  seats.size == sites.size
+    and is_drawn_from(seats, sites)
+    and every site in sites { seats.has(site) }
+}
+
+pub spec fn times_listed(brackets: [List<Site>], seats: [Site]) -> Int {
+  brackets.count(listed => is_same_bracket(listed, seats))
+}
+
+// The list holds only seatings of these sites, and every seating is a swap of exactly one of them.
+pub spec fn has_each_bracket_once(brackets: [List<Site>], sites: [Site]) -> Bool {
+  every listed in brackets { is_seating_of(listed, sites) } and every seats: List<Site> {
+    if is_seating_of(seats, sites) { times_listed(brackets, seats) == 1 }
+  }
+}
+
 // Returns every way to seat these sites, leaving out those that are only swaps of an earlier one.
 pub fn distinct_brackets(sites: [Site]) -> List<List<Site>> {
+  proved require has_no_repeats(sites)
+  claim has_each_bracket_once(result, sites)
+
   if sites.size <= 1 { return [copy sites] }
 
   var brackets = List<List<Site>>()
-  for left_sites in subsets(sites, left_size(sites.size)) {
+  splits = subsets(sites, left_size(sites.size))
+  for at, left_sites in splits {
+    invariant covers_splits(brackets, sites, splits[..at])
+
     right_sites = sites.filter(site => not left_sites.has(site))
+    proof the_rest_go_right(sites, left_sites, right_sites)
 
     // Halves of equal size can be swapped, so the first site can always be put on the left.
-    if left_sites.size == right_sites.size and right_sites.has(sites[0]) { continue }
-
-    rights = distinct_brackets(right_sites)
-    for left in distinct_brackets(left_sites) {
-      for right in rights { brackets.push(left + right) }
+    if left_sites.size == right_sites.size and right_sites.has(sites[0]) {
+      proof skipping_a_split(brackets, sites, splits[..at], left_sites, right_sites)
+      continue
     }
+
+    lefts = distinct_brackets(left_sites)
+    rights = distinct_brackets(right_sites)
+    joined = side_by_side(lefts, rights)
+    proof joining_halves(sites, left_sites, right_sites, lefts, rights, joined)
+    proof adding_a_split(brackets, joined, sites, splits[..at], left_sites)
+    brackets.append(joined)
   }
 
+  proof all_splits_are_covered(brackets, sites, splits)
   brackets
 }
 
+// Returns each of `lefts` followed by each of `rights`.
+fn side_by_side(lefts: [List<Site>], rights: [List<Site>]) -> List<List<Site>> {
+  claim has_each_pair(result, lefts, rights)
+
+  var joined = List<List<Site>>()
+  for at, left in lefts {
+    invariant has_each_pair(joined, lefts[..at], rights)
+
+    row = rights.map(right => left + right)
+    proof adding_a_row(joined, row, lefts[..at], left, rights)
+    joined.append(row)
+  }
+
+  joined
+}
+
 fn subsets(sites: [Site], size: Size) -> List<List<Site>> {
+  proved require has_no_repeats(sites)
+  claim has_each_subset_once(result, sites, size)
+
   if size == 0 { return [[]] }
-  if size > sites.size { return [] }
-  subsets(sites[1..], size - 1).map(rest => sites[..1] + rest) + subsets(sites[1..], size)
+  if size > sites.size {
+    proof too_few_sites(sites, size)
+    return []
+  }
+
+  rests = subsets(sites[1..], size - 1)
+  with_first = rests.map(rest => sites[..1] + rest)
+  without_first = subsets(sites[1..], size)
+  proof with_or_without_the_first(sites, size, rests, with_first, without_first)
+  with_first + without_first
 }
