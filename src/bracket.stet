@@ -1,6 +1,8 @@
 // Knockout brackets. A filled bracket is its list of seats, from left to right. Its final is
 // between the champions of its two halves, and the left half has the odd seat, if there is one.
-import ./swarm { Site, Swarm, Group, bees_preferring, has_no_repeats, no_vote_is_tied }
+import ./swarm {
+  Site, Swarm, Group, bees_preferring, has_each_site_once, has_no_repeats, no_vote_is_tied,
+}
 
 part proofs/listing
 
@@ -65,6 +67,8 @@ pub fn champion(swarm: Swarm, seats: [Site]) -> Site {
 }
 
 pub fn brackets_won_by(swarm: Swarm, site: Site, brackets: [List<Site>]) -> List<List<Site>> {
+  claim result == brackets.filter(seats => champion_of(swarm.groups, seats) == site)
+
   brackets.filter(seats => champion(swarm, seats) == site)
 }
 
@@ -90,6 +94,13 @@ pub spec fn is_seating_of(seats: [Site], sites: [Site]) -> Bool {
   seats.size == sites.size
     and is_drawn_from(seats, sites)
     and every site in sites { seats.has(site) }
+}
+
+pub proof fn seating_all_the_sites(seats: [Site], sites: [Site], site_count: Int) {
+  require has_each_site_once(sites, site_count)
+  claim is_seating_of(seats, sites) == has_each_site_once(seats, site_count)
+
+  prove every site: Site { sites.has(site) == (site < site_count) }
 }
 
 pub spec fn times_listed(brackets: [List<Site>], seats: [Site]) -> Int {

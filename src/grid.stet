@@ -1,10 +1,10 @@
 // Draws the pairings as a grid. A cell has the votes for its row's site, then for its column's.
 import markup
-import ./bracket { brackets_won_by, distinct_brackets }
+import ./bracket { brackets_won_by, champion_of, distinct_brackets, has_each_bracket_once }
 import ./page { Figure, content_width }
 import ./sites
 import ./svg { Font, Rect }
-import ./swarm { Site, SiteCount, Swarm }
+import ./swarm { Site, SiteCount, Swarm, bees_preferring, bees_ranking_first }
 
 const names_width = 104
 const header_height = 32
@@ -111,6 +111,17 @@ fn totals(swarm: Swarm, grid: Grid, total: Total, column: Int) -> Html {
 }
 
 fn Total.for_site(self, swarm: Swarm, site: Site) -> Int {
+  claim match self {
+    :first_choices => result == bees_ranking_first(swarm.groups, site)
+    :pairings_won => result == swarm.sites().count(rival => {
+      bees_preferring(swarm.groups, site, rival) > bees_preferring(swarm.groups, rival, site)
+    })
+    :brackets_won => any brackets: List<List<Site>> {
+      has_each_bracket_once(brackets, swarm.sites())
+        and result == brackets.count(seats => champion_of(swarm.groups, seats) == site)
+    }
+  }
+
   match self {
     :first_choices => swarm.first_choices(site)
     :pairings_won => swarm.sites().count(rival => swarm.beats(site, rival))

@@ -1,9 +1,9 @@
 // Draws swarms at random until one of them makes a good puzzle.
 import random
-import ./bracket { brackets_won_by, distinct_brackets }
+import ./bracket { brackets_won_by, champion_of, distinct_brackets, seating_all_the_sites }
 import ./puzzle { Puzzle }
 import ./swarm { Group, GroupSize, Site, SiteCount, Swarm, first_sites }
-import ./swarm { bees_preferring, bees_ranking_first, leads_alone }
+import ./swarm { bees_preferring, bees_ranking_first, has_each_site_once, leads_alone }
 
 // It takes three groups for votes to go round in a circle, and seven ballots fill the page.
 pub type GroupCount = Int where 3 <= it <= 7
@@ -23,6 +23,12 @@ pub spec fn are_small_and_varied(groups: [Group]) -> Bool {
   }
 }
 
+pub spec fn can_win(swarm: Swarm, site: Site) -> Bool {
+  any seats: List<Site> {
+    has_each_site_once(seats, swarm.site_count) and champion_of(swarm.groups, seats) == site
+  }
+}
+
 pub fn invent(recipe: Recipe) -> Puzzle {
   claim result.swarm.site_count == recipe.site_count
   claim result.swarm.groups.size == recipe.group_count
@@ -34,11 +40,12 @@ pub fn invent(recipe: Recipe) -> Puzzle {
       >= bees_ranking_first(result.swarm.groups, result.outsider)
   }
 
-  // There's a favorite, which beats the outsider head to head.
+  // There's a favorite, which beats the outsider head to head, and wins some bracket.
   claim any favorite: Site {
     leads_alone(result.swarm, favorite)
       and bees_preferring(result.swarm.groups, favorite, result.outsider)
         > bees_preferring(result.swarm.groups, result.outsider, favorite)
+      and can_win(result.swarm, favorite)
   }
 
   var rng = random.new(recipe.seed)
@@ -51,7 +58,10 @@ pub fn invent(recipe: Recipe) -> Puzzle {
       [answer] = brackets_won_by(swarm, outsider, brackets) else continue
 
       // The key shows such a bracket beside the answer, to make the teacher's point.
-      if brackets_won_by(swarm, favorite, brackets).is_empty() { continue }
+      [other_order, ..] = brackets_won_by(swarm, favorite, brackets) else continue
+      prove brackets.has(other_order) and champion_of(swarm.groups, other_order) == favorite
+      proof seating_all_the_sites(other_order, first_sites(recipe.site_count), recipe.site_count)
+      prove can_win(swarm, favorite)
 
       return Puzzle.of(swarm, outsider, answer) catch flaw {
         panic("the search proposed a flawed puzzle: {flaw}")

@@ -1,7 +1,10 @@
 // A puzzle that keeps the spec's promises. Only `Puzzle.of` can make one, so the search that
 // proposes puzzles needs no proof of its own.
 import ./bracket { champion, champion_of, differs_only_by_swaps, is_same_bracket }
-import ./bracket { swaps_keep_the_champion }
+import ./bracket {
+  has_each_bracket_once, is_drawn_from, seating_all_the_sites, swaps_keep_the_champion,
+  times_listed,
+}
 import ./contests { has_same_contests, same_contests_is_same_bracket }
 import ./swarm { Site, Swarm, bees_ranking_first, has_each_site_once, lists_each_site_once }
 
@@ -39,12 +42,39 @@ pub proof fn the_key_marks_fairly(puzzle: Puzzle, seats: List<Site>) {
   }
 }
 
+// The key prints "just 1 of the N brackets" without counting the outsider's wins.
+pub proof fn the_outsider_wins_just_one(puzzle: Puzzle, brackets: [List<Site>]) {
+  require has_each_bracket_once(brackets, puzzle.swarm.sites())
+  claim brackets.count(seats => champion_of(puzzle.swarm.groups, seats) == puzzle.outsider) == 1
+
+  seating_all_the_sites(puzzle.answer, puzzle.swarm.sites(), puzzle.swarm.site_count)
+  prove times_listed(brackets, puzzle.answer) == 1
+  prove every seats in brackets {
+    (champion_of(puzzle.swarm.groups, seats) == puzzle.outsider)
+      == is_same_bracket(seats, puzzle.answer)
+  } by {
+    seating_all_the_sites(seats, puzzle.swarm.sites(), puzzle.swarm.site_count)
+    if is_same_bracket(seats, puzzle.answer) {
+      swaps_keep_the_champion(puzzle.swarm, seats, puzzle.answer)
+    }
+  }
+}
+
 pub type Flaw = bad_seating | outsider_loses | outsider_leads | second_answer
 
 pub fn Puzzle.of(swarm: Swarm, outsider: Site, answer: [Site]) -> Puzzle {
   claim if succeeds {
     result.swarm == swarm and result.outsider == outsider and result.answer == answer
   }
+
+  // A sound puzzle is never refused.
+  claim succeeds
+    == (has_each_site_once(answer, swarm.site_count)
+      and champion_of(swarm.groups, answer) == outsider
+      and wins_only_by(swarm, outsider, answer, [])
+      and any rival in 0..swarm.site_count {
+        bees_ranking_first(swarm.groups, rival) > bees_ranking_first(swarm.groups, outsider)
+      })
 
   if not lists_each_site_once(answer, swarm.site_count) { fail Flaw.bad_seating }
   if champion(swarm, answer) != outsider { fail Flaw.outsider_loses }
@@ -60,9 +90,12 @@ pub fn Puzzle.of(swarm: Swarm, outsider: Site, answer: [Site]) -> Puzzle {
 // Tries every way to fill the remaining seats, which is 40,320 at most. It doesn't use
 // `distinct_brackets`, so a bracket that's missing from that list can't hide a second answer.
 fn has_second_answer(swarm: Swarm, outsider: Site, answer: [Site], seated: [Site]) -> Bool {
-  claim result or wins_only_by(swarm, outsider, answer, seated)
+  proved require is_drawn_from(seated, swarm.sites())
+  claim result == not wins_only_by(swarm, outsider, answer, seated)
 
   if seated.size == swarm.site_count {
+    proof pigeonhole_in_range(seated, site => site, 0, swarm.site_count)
+    prove has_each_site_once(seated, swarm.site_count)
     return champion(swarm, seated) == outsider and not differs_only_by_swaps(seated, answer)
   }
 

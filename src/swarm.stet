@@ -70,7 +70,11 @@ pub fn Swarm.of(site_count: SiteCount, groups: [Group]) -> Swarm? {
   Swarm { site_count, groups }
 }
 
-pub fn first_sites(count: SiteCount) -> List<Site> { List.filled_by(count, index => Site(index)) }
+pub fn first_sites(count: SiteCount) -> List<Site> {
+  claim has_each_site_once(result, count)
+
+  List.filled_by(count, index => Site(index))
+}
 
 pub fn Swarm.sites(self) -> List<Site> { first_sites(@site_count) }
 
