@@ -11,6 +11,7 @@ import subprocess
 import xml.etree.ElementTree as ElementTree
 
 SVG = "{http://www.w3.org/2000/svg}"
+ORDINALS = ["1st", "2nd", "3rd", "4th", "5th", "6th", "7th", "8th"]
 
 
 def parts(element, name):
@@ -32,11 +33,44 @@ def ends(line):
     return points[0], points[-1]
 
 
-def outlet(element):
-    """The middle of a box's bottom edge, where its line starts."""
+def frame(element):
+    """The left, top, right and bottom of the first box."""
     rect = next(element.iter(SVG + "rect"))
     x, y, width, height = (int(rect.get(name)) for name in ("x", "y", "width", "height"))
-    return x + width // 2, y + height
+    return x, y, x + width, y + height
+
+
+def outlet(element):
+    """The middle of a box's bottom edge, where its line starts."""
+    left, _, right, bottom = frame(element)
+    return (left + right) // 2, bottom
+
+
+def words_beside(box, texts):
+    """The words of those texts that are level with the box."""
+    _, top, _, bottom = frame(box)
+    return [text.text for text in texts if top < int(text.get("y")) < bottom]
+
+
+def is_bold(text):
+    return text.get("font-weight") == "bold"
+
+
+def brightness(color):
+    return sum(bytes.fromhex(color.removeprefix("#")))
+
+
+def read_ballots(page):
+    """Each group's size and ranking. A site's rank is the label that's printed beside it."""
+    [ballots] = parts(page, "ballots")
+    labels = ballots.findall(SVG + "text")
+    groups = []
+    for card in parts(ballots, "ballot"):
+        _, size, *ranking = words(card)
+        ranks = {words(chip)[0]: words_beside(chip, labels) for chip in parts(card, "site")}
+        assert [ranks[site] for site in ranking] == [[rank] for rank in ORDINALS[: len(labels)]]
+        groups.append((int(size.removesuffix(" bees")), ranking))
+    return groups
 
 
 def read_votes(bracket):
@@ -50,10 +84,16 @@ def read_votes(bracket):
     return sorted(votes, key=lambda vote: (vote[2][1], vote[2][0]))
 
 
+def crowned(bracket):
+    """The champion's box, and the site in it."""
+    [champion] = parts(bracket, "champion")
+    [chip] = parts(champion, "site")
+    return outlet(chip), words(chip)[0]
+
+
 class Sheet:
     def __init__(self, page):
-        cards = [words(card) for card in parts(page, "ballot")]
-        self.ballots = [(int(size.split()[0]), ranking) for _, size, *ranking in cards]
+        self.ballots = read_ballots(page)
         self.sites = sorted(self.ballots[0][1])
         assert all(sorted(ranking) == self.sites for _, ranking in self.ballots)
 
@@ -72,6 +112,7 @@ class Sheet:
         self.votes = read_votes(bracket)
         self.seats = [outlet(seat) for seat in parts(bracket, "seat")]
         assert len(self.seats) == len(self.sites) == len(self.votes) + 1
+        assert crowned(bracket) == (self.votes[-1][2], self.outsider)
 
     def beats(self, a, b):
         return self.tally[a, b] > self.tally[b, a]
@@ -94,35 +135,68 @@ class Sheet:
 
 
 def mark_bracket(sheet, bracket):
-    """Checks each box and tally of one of the key's brackets, and returns its champion."""
+    """Checks each box, line and tally of one of the key's brackets, and returns its champion."""
     assert read_votes(bracket) == sheet.votes
-    shown = {outlet(entrant): words(entrant) for entrant in parts(bracket, "entrant")}
-    seating = [shown[seat][0] for seat in sheet.seats]
+    entrants = {outlet(entrant): entrant for entrant in parts(bracket, "entrant")}
+    seating = [words(entrants[seat])[0] for seat in sheet.seats]
     assert sorted(seating) == sheet.sites
 
     boxes, champion, _ = sheet.play(seating)
     for left, right, _ in sheet.votes:
         for box, other in (left, right), (right, left):
-            assert shown[box] == [boxes[box], str(sheet.tally[boxes[box], boxes[other]])]
-    assert words(parts(parts(bracket, "champion")[0], "site")[0]) == [champion]
+            entrant, site, rival = entrants[box], boxes[box], boxes[other]
+            assert words(entrant) == [site, str(sheet.tally[site, rival])]
+
+            tally, line = entrant.find(SVG + "text"), entrant.find(SVG + "polyline")
+            box_left, _, box_right, _ = frame(entrant)
+            assert box_left < int(tally.get("x")) < box_right and ends(line)[0] == box
+
+            # The winner has the bold tally and the heavy, dark line, which is drawn on top.
+            wins = sheet.beats(site, rival)
+            rival_line = entrants[other].find(SVG + "polyline")
+            assert is_bold(tally) == wins
+            assert (int(line.get("stroke-width")) > int(rival_line.get("stroke-width"))) == wins
+            assert (brightness(line.get("stroke")) < brightness(rival_line.get("stroke"))) == wins
+            assert (list(entrants).index(box) > list(entrants).index(other)) == wins
+    assert crowned(bracket) == (sheet.votes[-1][2], champion)
     return champion
 
 
 def mark_grid(sheet, page):
-    """Checks each tally against its row and column, and returns how many there are."""
+    """Checks each tally against its row and column, and returns the pairings that are shown."""
     by_initial = {site[0]: site for site in sheet.sites}
     badges = parts(parts(page, "columns")[0], "site")
     columns = {outlet(badge)[0]: by_initial[words(badge)[0]] for badge in badges}
     pairings = set()
     for row in parts(page, "row"):
-        [site] = words(parts(row, "site")[0])
+        [chip] = parts(row, "site")
+        [site] = words(chip)
         for cell in parts(row, "tally"):
             rival = columns[outlet(cell)[0]]
-            assert words(cell) == [f"{sheet.tally[site, rival]}–{sheet.tally[rival, site]}"]
-            is_bold = cell.find(SVG + "text").get("font-weight") == "bold"
-            assert is_bold == sheet.beats(site, rival)
+            [text] = cell.findall(SVG + "text")
+            score = f"{sheet.tally[site, rival]}–{sheet.tally[rival, site]}"
+            assert words_beside(chip, [text]) == [score] and int(text.get("x")) == outlet(cell)[0]
+            assert is_bold(text) == sheet.beats(site, rival)
             pairings.add((site, rival))
-    return len(pairings)
+    return pairings
+
+
+def mark_totals(sheet, key, won):
+    """Checks each total against the heading above it and the site that it's level with."""
+    wins = {a: sum(sheet.beats(a, b) for b in sheet.sites if b != a) for a in sheet.sites}
+    expected = {
+        ("First", "choices"): sheet.first_choices,
+        ("Pairings", "won"): wins,
+        ("Brackets", "won"): {site: len(won[site]) for site in sheet.sites},
+    }
+    chips = [parts(row, "site")[0] for row in parts(key, "row")]
+    for column in parts(key, "totals"):
+        texts = column.findall(SVG + "text")
+        assert len({text.get("x") for text in texts}) == 1
+        totals = expected.pop(tuple(words(column)[:2]))
+        shown = {words(chip)[0]: words_beside(chip, texts) for chip in chips}
+        assert shown == {site: [str(total)] for site, total in totals.items()}
+    assert not expected
 
 
 def check(seed, site_count, group_count):
@@ -140,19 +214,13 @@ def check(seed, site_count, group_count):
     won = sheet.brackets_won()
     assert len(won[sheet.outsider]) == 1
 
-    assert mark_grid(sheet, page) == 2
-    assert mark_grid(sheet, key) == len(sheet.tally)
+    assert mark_grid(sheet, page) == {("Attic", "Barrel"), ("Barrel", "Attic")}
+    assert mark_grid(sheet, key) == set(sheet.tally)
     favorite = max(sheet.sites, key=sheet.first_choices.get)
     champions = [mark_bracket(sheet, bracket) for bracket in parts(key, "bracket")]
     assert champions == [sheet.outsider, favorite]
 
-    rows = [words(parts(row, "site")[0])[0] for row in parts(key, "row")]
-    wins = {a: sum(sheet.beats(a, b) for b in rows if b != a) for a in rows}
-    assert [words(column) for column in parts(key, "totals")] == [
-        ["First", "choices"] + [str(sheet.first_choices[site]) for site in rows],
-        ["Pairings", "won"] + [str(wins[site]) for site in rows],
-        ["Brackets", "won"] + [str(len(won[site])) for site in rows],
-    ]
+    mark_totals(sheet, key, won)
     total = sum(map(len, won.values()))
     assert f"The {sheet.outsider} wins just 1 of the {total} brackets." in words(key)
     bees = sum(size for size, _ in sheet.ballots)
