@@ -6,11 +6,14 @@ bracket's shape from the lines that are drawn, and then tries every way to fill 
 """
 import hashlib
 import itertools
+import math
 import os
+import re
 import subprocess
 import xml.etree.ElementTree as ElementTree
 
 SVG = "{http://www.w3.org/2000/svg}"
+FLOWERS = ["Clover", "Thistle", "Poppy", "Lilac", "Sage", "Aster", "Violet"]
 ORDINALS = ["1st", "2nd", "3rd", "4th", "5th", "6th", "7th", "8th"]
 
 
@@ -105,6 +108,8 @@ class Sheet:
             site: sum(size for size, ranking in self.ballots if ranking[0] == site)
             for site in self.sites
         }
+        self.favorite = max(self.sites, key=self.first_choices.get)
+        self.bees = sum(size for size, _ in self.ballots)
         [self.outsider] = [site for site in self.sites if f"Make the {site} win." in words(page)]
 
         [bracket] = parts(page, "bracket")
@@ -199,6 +204,99 @@ def mark_totals(sheet, key, won):
     assert not expected
 
 
+def sections(page):
+    """The heading, hint and kind of each figure, from the top. None may run into the next."""
+    found, bottom = [], frame(parts(page, "header")[0])[3]
+    _header, *moved = page.findall(SVG + "g")
+    for heading, figure in zip(moved[::2], moved[1::2], strict=True):
+        for group in heading, figure:
+            x, y = map(int, re.findall(r"-?\d+", group.get("transform")))
+            boxes = [frame(rect) for rect in group.iter(SVG + "rect")]
+            assert all(x + left >= 0 and x + right <= 760 for left, _, right, _ in boxes)
+            assert y + min(top for _, top, _, _ in boxes) >= bottom
+            bottom = y + max(box[3] for box in boxes)
+        [drawing] = figure
+        found.append((*words(heading), drawing.get("class")))
+    assert bottom < int(page.find(SVG + "text").get("y")) <= 1020
+    return found
+
+
+def proofread_sheet(sheet, page):
+    """Accounts for every word on the sheet, so that none can give the answer away."""
+    fans = sheet.first_choices[sheet.outsider]
+    support = f"Just {fans} bees rank it first" if fans else "No bee ranks it first"
+    assert words(parts(page, "header")[0]) == [
+        "Rig the Order of Voting",
+        f"{sheet.bees} scout bees will choose a nest, two sites at a time."
+        " You decide the order of the votes.",
+        f"Make the {sheet.outsider} win.",
+        f"{support}, but one bracket will do it, and only one."
+        " Swapping the two sides of a vote changes nothing.",
+    ]
+    assert sections(page) == [
+        (
+            "1. Read the ballots",
+            "Offered two sites, every bee votes for the one that is higher on its group's ballot.",
+            "ballots",
+        ),
+        (
+            "2. Count the pairings you need",
+            "Votes for the row's site, then for the column's. One pairing is done for you.",
+            "tallies",
+        ),
+        (
+            "3. Fill the bracket",
+            "Write a different site in each shaded box. The winner of each vote moves down.",
+            "bracket",
+        ),
+    ]
+    names = [words(card)[0] for card in parts(page, "ballot")]
+    assert names == [f"{flower} scouts" for flower in FLOWERS[: len(names)]]
+
+    # The sites are in alphabetical order, and not in the answer's.
+    grid = [word for word in words(parts(page, "tallies")[0]) if "–" not in word]
+    assert grid == [site[0] for site in sheet.sites] + sheet.sites
+    assert sum("–" in word for word in words(page)) == 2
+
+    # Nor does any seat stand out.
+    seats = [seat.find(SVG + "rect") for seat in parts(page, "seat")]
+    assert len({(seat.get("fill"), seat.get("stroke"), seat.get("width")) for seat in seats}) == 1
+
+
+def proofread_key(sheet, key, bracket_count):
+    assert words(parts(key, "header")[0]) == [
+        "Key: Rig the Order of Voting",
+        f"None of the {sheet.bees} bees ever changes its mind."
+        " Only the order of the votes changes.",
+        f"The {sheet.outsider} wins just 1 of the {bracket_count} brackets.",
+        "An answer is right if it has the same contests in the same rounds,"
+        " whichever side each is written on.",
+    ]
+    assert sections(key) == [
+        (
+            "The answer",
+            "Under each site is the number of bees that vote for it in that contest.",
+            "bracket",
+        ),
+        (
+            "Every tally",
+            "Votes for the row's site, then for the column's. The row's wins are in bold.",
+            "tallies",
+        ),
+        (
+            "The same bees, in another order",
+            f"Now the {sheet.favorite} wins."
+            f" It has the most first choices, with {sheet.first_choices[sheet.favorite]}.",
+            "bracket",
+        ),
+    ]
+
+
+def looks(chip):
+    """A site's color and picture."""
+    return chip.find(SVG + "rect").get("fill"), ElementTree.tostring(chip.find(SVG + "g")[0])
+
+
 def check(seed, site_count, group_count):
     """Makes a puzzle, checks both of its pages and returns its sheet."""
     options = ["--seed", str(seed), "--sites", str(site_count), "--groups", str(group_count)]
@@ -214,17 +312,27 @@ def check(seed, site_count, group_count):
     won = sheet.brackets_won()
     assert len(won[sheet.outsider]) == 1
 
+    # The bracket is as even as it can be, so no seat skips more than the first round.
+    rounds = math.ceil(math.log2(site_count))
+    assert len({y for _, _, (_, y) in sheet.votes}) == rounds
+    assert len({y for _, y in sheet.seats}) == (1 if site_count == 2**rounds else 2)
+
     assert mark_grid(sheet, page) == {("Attic", "Barrel"), ("Barrel", "Attic")}
     assert mark_grid(sheet, key) == set(sheet.tally)
-    favorite = max(sheet.sites, key=sheet.first_choices.get)
     champions = [mark_bracket(sheet, bracket) for bracket in parts(key, "bracket")]
-    assert champions == [sheet.outsider, favorite]
+    assert champions == [sheet.outsider, sheet.favorite]
 
     mark_totals(sheet, key, won)
-    total = sum(map(len, won.values()))
-    assert f"The {sheet.outsider} wins just 1 of the {total} brackets." in words(key)
-    bees = sum(size for size, _ in sheet.ballots)
-    assert any(line.startswith(f"{bees} scout bees") for line in words(page))
+
+    proofread_sheet(sheet, page)
+    proofread_key(sheet, key, sum(map(len, won.values())))
+    for printed in page, key:
+        footer = [text.text for text in printed.findall(SVG + "text")]
+        assert footer == [f"Puzzle {seed} · {site_count} sites · {group_count} groups"]
+
+    # Someone who goes by the colors or the pictures reads the same sites.
+    chips = {(words(chip)[0][0], *looks(chip)) for chip in parts(page, "site") + parts(key, "site")}
+    assert [len(set(values)) for values in zip(*chips)] == [len(chips)] * 3 == [site_count] * 3
     return sheet
 
 
