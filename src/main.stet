@@ -19,6 +19,12 @@ Options is cli.Cli { out as "-o --out FOLDER" }
 type Seed = Int where it >= 0
 
 fn save_puzzle(recipe: Recipe, folder: Path) {
+  // Nothing is removed, so the sheet stays if the key can't be saved.
+  claim never uses files except [io.make_folders, io.save]
+
+  // It only reports success once both pages are saved.
+  claim if succeeds { io.save.calls.size == 2 and not (io.save failed _) }
+
   puzzle = invent(recipe)
   io.make_folders(folder)
 

@@ -1,5 +1,5 @@
 // These tests run the real main on a simulated machine.
-import server/scenarios { CommandResult, read_file, run_command }
+import server/scenarios { CommandResult, main_host, read_file, run_command, write_file }
 
 fn with_tool(scene: fn()) {
   scenarios.run(main, autostart: false, files: [("taken", "not a folder")], scene)
@@ -41,4 +41,67 @@ test "a failure to save is reported" with scenarios {
     expect outcome.exit_code == 1 and outcome.stdout == ""
     expect outcome.stderr.contains("taken")
   })
+}
+
+const small_puzzle = "--seed 7 --sites 4 --groups 3"
+const sheet_name = "bees-7-4x3-sheet.svg"
+const key_name = "bees-7-4x3-key.svg"
+
+// Returns the sheet and the key that a run saves when nothing is in its way.
+fn fresh_pages() -> (Text, Text) {
+  expect run_command("{small_puzzle} --out fresh").exit_code == 0
+  (saved("fresh/{sheet_name}"), saved("fresh/{key_name}"))
+}
+
+test "each page is saved under its own name" with scenarios {
+  with_tool(() => {
+    (sheet_page, key_page) = fresh_pages()
+    expect sheet_page.contains("<title>Rig the Order of Voting</title>")
+    expect key_page.contains("<title>Key: Rig the Order of Voting</title>")
+  })
+}
+
+test "making a puzzle again replaces its two files, and no others" with scenarios {
+  with_tool(() => {
+    pages = fresh_pages()
+    others = ["bees-8-4x3-key.svg", "bees-7-5x3-key.svg", "bees-7-4x4-sheet.svg"]
+    for name in others { write_file(name, "another puzzle") }
+
+    // One is shorter than its page, and one is longer.
+    write_file(sheet_name, "scribbled on")
+    write_file(key_name, pages.1 + "scribbled on")
+
+    expect run_command(small_puzzle) == CommandResult { stdout: "./{sheet_name}\n./{key_name}\n" }
+    expect (saved(sheet_name), saved(key_name)) == pages
+    for name in others { expect saved(name) == "another puzzle" }
+  })
+}
+
+test "the sheet stays if the key can't be saved" with scenarios {
+  with_tool(() => {
+    pages = fresh_pages()
+    write_file("class/{key_name}/in-the-way", "")
+
+    outcome = run_command("{small_puzzle} --out class")
+    expect outcome.exit_code == 1 and outcome.stdout == ""
+    expect outcome.stderr.contains(key_name)
+    expect saved("class/{sheet_name}") == pages.0
+  })
+}
+
+test "a full disk leaves the pages that were there" with scenarios {
+  with_tool(() => {
+    pages = fresh_pages()
+    main_host().edit_disk(disk => { disk.free_bytes = 100 })
+
+    outcome = run_command("{small_puzzle} --out fresh")
+    expect outcome.exit_code == 1 and outcome.stdout == ""
+    expect outcome.stderr.contains(sheet_name)
+    expect (saved("fresh/{sheet_name}"), saved("fresh/{key_name}")) == pages
+  })
+}
+
+test "two runs can save in one folder at the same time" with scenarios {
+  second = each(small_puzzle, "--seed 8 --sites 4 --groups 3")
+  with_tool(() => scenarios.check_concurrent("{small_puzzle} --out class", "{second} --out class"))
 }
