@@ -99,8 +99,6 @@ pub spec fn is_seating_of(seats: [Site], sites: [Site]) -> Bool {
 pub proof fn seating_all_the_sites(seats: [Site], sites: [Site], site_count: Int) {
   require has_each_site_once(sites, site_count)
   claim is_seating_of(seats, sites) == has_each_site_once(seats, site_count)
-
-  prove every site: Site { sites.has(site) == (site < site_count) }
 }
 
 pub spec fn times_listed(brackets: [List<Site>], seats: [Site]) -> Int {
@@ -139,7 +137,6 @@ pub fn distinct_brackets(sites: [Site]) -> List<List<Site>> {
     rights = distinct_brackets(right_sites)
     joined = side_by_side(lefts, rights)
     proof joining_halves(sites, left_sites, right_sites, lefts, rights, joined)
-    proof adding_a_split(brackets, joined, sites, splits[..at], left_sites)
     brackets.append(joined)
   }
 
@@ -153,6 +150,7 @@ fn side_by_side(lefts: [List<Site>], rights: [List<Site>]) -> List<List<Site>> {
 
   var joined = List<List<Site>>()
   for at, left in lefts {
+    // The lefts that are done have been joined to every right.
     invariant has_each_pair(joined, lefts[..at], rights)
 
     row = rights.map(right => left + right)

@@ -57,6 +57,8 @@ proof fn swaps_keep_the_contest(swarm: Swarm, a: [Site], b: [Site], contest: Con
   if a.size <= 1 { return }
   middle = (a.size + 1) / 2
   in_half = Contest { ..contest, round: contest.round - 1 }
+
+  // Matching halves send the same sites to the final, and hold the same contests before it.
   if is_same_bracket(a[..middle], b[..middle]) and is_same_bracket(a[middle..], b[middle..]) {
     swaps_keep_the_champion(swarm, a[..middle], b[..middle])
     swaps_keep_the_champion(swarm, a[middle..], b[middle..])
@@ -84,8 +86,9 @@ proof fn the_final_decides(swarm: Swarm, a: [Site], b: [Site]) {
   claim champion_of(swarm.groups, a) == champion_of(swarm.groups, b)
 
   final = final_of(swarm.groups, a)
-  prove is_held(swarm.groups, a, final)
-  prove is_held(swarm.groups, b, final)
+
+  // Both brackets hold this final, and it has the same winner whichever way round it's written.
+  prove is_held(swarm.groups, a, final) and is_held(swarm.groups, b, final)
   if final.site != final.rival { no_vote_is_tied(swarm, final.site, final.rival) }
 }
 
@@ -105,7 +108,6 @@ proof fn contests_fix_the_bracket(groups: [Group], a: [Site], b: [Site]) {
   claim is_same_bracket(a, b)
   decreases a.size
 
-  winner = champion_of(groups, a)
   if a.size > 1 { prove is_held(groups, b, last_contest(groups, a)) }
   if b.size > 1 { prove is_held(groups, a, last_contest(groups, b)) }
   if a.size == 1 { return }
@@ -114,6 +116,8 @@ proof fn contests_fix_the_bracket(groups: [Group], a: [Site], b: [Site]) {
   a_right = a[(a.size + 1) / 2..]
   b_left = b[..(b.size + 1) / 2]
   b_right = b[(b.size + 1) / 2..]
+
+  // Each half is paired with the one that sends the same site to the other bracket's final.
   if champion_of(groups, a_left) == champion_of(groups, b_left) {
     halves_agree(groups, a, b, a_left, b_left)
     halves_agree(groups, a, b, a_right, b_right)

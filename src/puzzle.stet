@@ -37,6 +37,8 @@ pub proof fn the_key_marks_fairly(puzzle: Puzzle, seats: List<Site>) {
     == (champion_of(puzzle.swarm.groups, seats) == puzzle.outsider)
 
   same_contests_is_same_bracket(puzzle.swarm, seats, puzzle.answer)
+
+  // A swap of the answer wins too, and the Puzzle's own claim says that nothing else does.
   if is_same_bracket(seats, puzzle.answer) {
     swaps_keep_the_champion(puzzle.swarm, seats, puzzle.answer)
   }
@@ -47,7 +49,6 @@ pub proof fn the_outsider_wins_just_one(puzzle: Puzzle, brackets: [List<Site>]) 
   require has_each_bracket_once(brackets, puzzle.swarm.sites())
   claim brackets.count(seats => champion_of(puzzle.swarm.groups, seats) == puzzle.outsider) == 1
 
-  seating_all_the_sites(puzzle.answer, puzzle.swarm.sites(), puzzle.swarm.site_count)
   prove times_listed(brackets, puzzle.answer) == 1
   prove every seats in brackets {
     (champion_of(puzzle.swarm.groups, seats) == puzzle.outsider)
@@ -95,7 +96,6 @@ fn has_second_answer(swarm: Swarm, outsider: Site, answer: [Site], seated: [Site
 
   if seated.size == swarm.site_count {
     proof pigeonhole_in_range(seated, site => site, 0, swarm.site_count)
-    prove has_each_site_once(seated, swarm.site_count)
     return champion(swarm, seated) == outsider and not differs_only_by_swaps(seated, answer)
   }
 

@@ -71,12 +71,8 @@ proof fn with_or_without_the_first(
       }
 
       prove times_chosen(with_first, chosen) == 1
-      prove times_chosen(without_first, chosen) == 0
     } else {
-      prove is_drawn_from(chosen, sites[1..])
-      prove every i in 0..rests.size { with_first[i].has(sites[0]) }
       prove times_chosen(with_first, chosen) == 0
-      prove times_chosen(without_first, chosen) == 1
     }
   }
 }
@@ -128,15 +124,10 @@ proof fn adding_a_row(
       }
     }
   } by {
-    prove next.size == left.size
-    prove every listed in lefts { listed.size == left.size }
     prove every i in 0..rights.size {
       has_halves(row[i], left, right)
         == (is_same_bracket(next, left) and is_same_bracket(rights[i], right))
     }
-
-    prove times_joined(row, left, right)
-      == if is_same_bracket(next, left) { times_listed(rights, right) } else { 0 }
   }
 }
 
@@ -189,10 +180,6 @@ proof fn the_rest_go_right(sites: [Site], left: [Site], right: [Site]) {
   require right == sites.filter(site => not left.has(site))
   claim is_split(sites, left, right)
 
-  prove is_drawn_from(right, sites)
-  prove is_drawn_from(left + right, sites)
-  prove is_drawn_from(sites, left + right)
-
   no_more_than(left + right, sites)
   no_more_than(sites, left + right)
 }
@@ -200,11 +187,6 @@ proof fn the_rest_go_right(sites: [Site], left: [Site], right: [Site]) {
 proof fn a_seating_is_split(seats: [Site], sites: [Site]) {
   require is_seating_of(seats, sites), sites.size > 1
   claim is_listed_split(sites, listed_left(seats, sites), listed_right(seats, sites))
-
-  middle = (seats.size + 1) / 2
-  prove is_drawn_from(seats[..middle], sites)
-  prove is_drawn_from(seats[middle..], sites)
-  prove every site in sites { seats[..middle].has(site) != seats[middle..].has(site) }
 }
 
 proof fn skipping_a_split(
@@ -217,12 +199,6 @@ proof fn skipping_a_split(
   require covers_splits(brackets, sites, splits), is_split(sites, left, right)
   require not is_listed_split(sites, left, right)
   claim covers_splits(brackets, sites, splits + [left])
-
-  prove every seats: List<Site> {
-    if is_seating_of(seats, sites) { not has_same_sites(left, listed_left(seats, sites)) }
-  } by {
-    a_seating_is_split(seats, sites)
-  }
 }
 
 proof fn swaps_keep_the_sites(a: [Site], b: [Site]) {
@@ -249,14 +225,8 @@ proof fn matches_one_way_round(sites: [Site], left: [Site], right: [Site], seats
   claim if is_same_bracket(left + right, seats) { has_same_sites(left, listed_left(seats, sites)) }
 
   a_seating_is_split(seats, sites)
-  prove (left + right)[..left.size] == left and (left + right)[left.size..] == right
   if is_same_bracket(left, listed_right(seats, sites)) {
     swaps_keep_the_sites(left, listed_right(seats, sites))
-  }
-
-  prove not is_same_bracket(left, listed_right(seats, sites))
-  if is_same_bracket(left, listed_left(seats, sites)) {
-    swaps_keep_the_sites(left, listed_left(seats, sites))
   }
 }
 
@@ -301,33 +271,13 @@ proof fn joining_halves(
     if has_same_sites(left_sites, left) {
       prove is_seating_of(left, left_sites) and is_seating_of(right, right_sites)
       prove times_listed(lefts, left) == 1 and times_listed(rights, right) == 1
-      prove times_joined(joined, left, right) == 1
       prove times_listed(joined, seats) == 1
-    } else {
-      prove times_listed(joined, seats) == 0
     }
   }
-}
-
-proof fn adding_a_split(
-  brackets: [List<Site>],
-  joined: [List<Site>],
-  sites: [Site],
-  splits: [List<Site>],
-  left: List<Site>,
-) {
-  require covers_splits(brackets, sites, splits), covers_splits(joined, sites, [left])
-  claim covers_splits(brackets + joined, sites, splits + [left])
 }
 
 proof fn all_splits_are_covered(brackets: [List<Site>], sites: [Site], splits: [List<Site>]) {
   require sites.size > 1, covers_splits(brackets, sites, splits)
   require has_each_subset_once(splits, sites, (sites.size + 1) / 2)
   claim has_each_bracket_once(brackets, sites)
-
-  prove every seats: List<Site> {
-    if is_seating_of(seats, sites) { times_chosen(splits, listed_left(seats, sites)) == 1 }
-  } by {
-    a_seating_is_split(seats, sites)
-  }
 }
