@@ -20,6 +20,7 @@
 
 ## Other rules
 - The bracket is as even as it can be. With 5, 6 or 7 sites, some seats skip the first round.
+- A round is one row of the printed bracket, so with 5 sites the first round has just one vote.
 - Groups have 3 to 15 bees. No two have the same size or the same ranking, and the total is odd.
 - One site, the favorite, has more first choices than any other, and it wins at least one bracket.
 - No site has fewer first choices than the named one, which also loses head to head to the favorite.
