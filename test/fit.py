@@ -4,9 +4,12 @@
 A page asks for Helvetica or Arial. A computer that has neither usually draws it in DejaVu Sans,
 which is wider, so that's the font that words are measured in.
 """
+import itertools
 import os
+import re
 import subprocess
 import xml.etree.ElementTree as ElementTree
+from typing import NamedTuple
 
 SVG = "{http://www.w3.org/2000/svg}"
 
@@ -26,11 +29,67 @@ WIDTHS = {
     },
 }
 
+# On a screen, each character may be rounded to whole pixels, which makes a line a little longer.
+ROUNDING = 1.02
 
-def text_width(text):
-    widths = WIDTHS[text.get("font-weight")]
+
+class Area(NamedTuple):
+    left: float
+    top: float
+    right: float
+    bottom: float
+
+    def meets(self, other):
+        across = self.left < other.right and other.left < self.right
+        return across and self.top < other.bottom and other.top < self.bottom
+
+    def holds(self, other):
+        across = self.left <= other.left and other.right <= self.right
+        return across and self.top <= other.top and other.bottom <= self.bottom
+
+    def widened(self, by):
+        return self._replace(left=self.left - by, right=self.right + by)
+
+
+def placed(element, x=0, y=0):
+    """Each element, with how far its groups have moved it."""
+    if move := re.match(r"translate\((-?\d+) (-?\d+)\)", element.get("transform", "")):
+        x, y = x + int(move[1]), y + int(move[2])
+    yield element, x, y
+    for child in element:
+        yield from placed(child, x, y)
+
+
+def box_area(rect, x, y):
+    left, top = x + int(rect.get("x", 0)), y + int(rect.get("y", 0))
+    return Area(left, top, left + int(rect.get("width")), top + int(rect.get("height")))
+
+
+def text_area(text, x, y):
+    size, widths = int(text.get("font-size")), WIDTHS[text.get("font-weight")]
     by_character = {character: width for width in widths for character in widths[width]}
-    return sum(by_character[character] for character in text.text) * int(text.get("font-size")) / 100
+    width = sum(by_character[character] for character in text.text) * size / 100 * ROUNDING
+    share_on_left = {"start": 0, "middle": 0.5, "end": 1}[text.get("text-anchor")]
+    left, baseline = x + int(text.get("x")) - width * share_on_left, y + int(text.get("y"))
+    return Area(left, baseline - 0.76 * size, left + width, baseline + 0.24 * size)
+
+
+def misfit_words(page):
+    """Words have to be on the page, wholly in or out of each box, and a space from other words."""
+    elements = list(placed(page))
+    boxes = [box_area(rect, x, y) for rect, x, y in elements if rect.tag == SVG + "rect"]
+    texts = [
+        (text.text, text_area(text, x, y)) for text, x, y in elements if text.tag == SVG + "text"
+    ]
+    whole_page = Area(*map(int, page.get("viewBox").split()))
+    for words, area in texts:
+        if not whole_page.holds(area):
+            yield f"'{words}' runs off the page"
+        elif any(box.meets(area) and not box.holds(area) for box in boxes):
+            yield f"'{words}' crosses the edge of a box"
+    for (words, area), (other_words, other) in itertools.combinations(texts, 2):
+        if area.widened(4).meets(other):
+            yield f"'{words}' runs into '{other_words}'"
 
 
 def pages(seed, site_count, group_count):
@@ -40,6 +99,10 @@ def pages(seed, site_count, group_count):
     return [ElementTree.parse(path).getroot() for path in paths.splitlines()]
 
 
-sheet, _ = pages(1002, 4, 7)
-[rule] = [text for text in sheet.iter(SVG + "text") if text.text.startswith("Just 13 bees")]
-assert int(rule.get("x")) + text_width(rule) <= 760, "the puzzle's rule runs off the sheet"
+# Puzzle 1002 with 4 sites and 7 groups has the longest banner, and 2**63 - 1 the longest foot.
+problems = {}
+for recipe in itertools.product([0, 1, 1002, 2**63 - 1], range(4, 9), range(3, 8)):
+    for page in pages(*recipe):
+        for problem in misfit_words(page):
+            problems.setdefault(problem, recipe)
+assert not problems, "".join(f"\n{recipe}: {problem}" for problem, recipe in problems.items())
