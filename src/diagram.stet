@@ -80,7 +80,7 @@ fn lay_out(site_count: SiteCount) -> Layout {
 // a bye is drawn a row down, beside its first rival.
 fn place(edit votes: List<Vote>, site_count: SiteCount, from: Size, to: Size, row: Int) -> Slot {
   pitch = content_width / site_count
-  width = min(pitch - 6, 130)
+  width = min(pitch - 4, 130)
   y = row * row_pitch
   if to - from == 1 {
     x = from * pitch + (pitch - width) / 2

@@ -27,7 +27,7 @@ pub fn key(puzzle: Puzzle) -> Page {
       },
       Section {
         heading: "Every tally",
-        hint: "Votes for the row's site, then for the column's. The row's wins are in bold.",
+        hint: "Votes for the row's site, then the column's. The row's wins are in bold.",
         figure: grid.complete(swarm),
       },
       Section {

@@ -11,7 +11,7 @@ pub fn sheet(swarm: Swarm, outsider: Site) -> Page {
     title: "Rig the Order of Voting",
     subtitle: "{swarm.bee_count()} scout bees will choose a nest, two sites at a time. You decide the order of the votes.",
     banner: "Make the {sites.name(outsider)} win.",
-    banner_note: "{first_place_support(swarm.first_choices(outsider))}, but one bracket will do it, and only one. Swapping the two sides of a vote changes nothing.",
+    banner_note: "{first_place_support(swarm.first_choices(outsider))}, but exactly one bracket will do it. Swapping a vote's two sides changes nothing.",
     sections: [
       Section {
         heading: "1. Read the ballots",
@@ -20,7 +20,7 @@ pub fn sheet(swarm: Swarm, outsider: Site) -> Page {
       },
       Section {
         heading: "2. Count the pairings you need",
-        hint: "Votes for the row's site, then for the column's. One pairing is done for you.",
+        hint: "Votes for the row's site, then the column's. One pairing is done for you.",
         figure: grid.worksheet(swarm),
       },
       Section {

@@ -20,7 +20,7 @@ pub fn name(site: Site) -> Str { Nest.all[site].title }
 
 // Draws the site's picture and name on a tile of its color.
 pub fn chip(site: Site, rect: Rect) -> Html {
-  if rect.width < 100 { return tile(site, rect, 78, name(site), Font { size: 12 }) }
+  if rect.width < 100 { return tile(site, rect, 80, name(site), Font { size: 12 }) }
   tile(site, rect, 88, name(site), Font { size: 14 })
 }
 
@@ -35,7 +35,7 @@ fn tile(site: Site, rect: Rect, width: Int, label: Str, font: Font) -> Html {
   svg.group("site", [
     svg.box(rect, Nest.all[site].tint),
     svg.moved(x, rect.center_y() - 10, Nest.all[site].picture()),
-    svg.text(x + 24, rect.center_y(), label, font),
+    svg.text(x + 22, rect.center_y(), label, font),
   ])
 }
 

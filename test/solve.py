@@ -230,8 +230,8 @@ def proofread_sheet(sheet, page):
         f"{sheet.bees} scout bees will choose a nest, two sites at a time."
         " You decide the order of the votes.",
         f"Make the {sheet.outsider} win.",
-        f"{support}, but one bracket will do it, and only one."
-        " Swapping the two sides of a vote changes nothing.",
+        f"{support}, but exactly one bracket will do it."
+        " Swapping a vote's two sides changes nothing.",
     ]
     assert sections(page) == [
         (
@@ -241,7 +241,7 @@ def proofread_sheet(sheet, page):
         ),
         (
             "2. Count the pairings you need",
-            "Votes for the row's site, then for the column's. One pairing is done for you.",
+            "Votes for the row's site, then the column's. One pairing is done for you.",
             "tallies",
         ),
         (
@@ -280,7 +280,7 @@ def proofread_key(sheet, key, bracket_count):
         ),
         (
             "Every tally",
-            "Votes for the row's site, then for the column's. The row's wins are in bold.",
+            "Votes for the row's site, then the column's. The row's wins are in bold.",
             "tallies",
         ),
         (
