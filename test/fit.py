@@ -106,3 +106,7 @@ for recipe in itertools.product([0, 1, 1002, 2**63 - 1], range(4, 9), range(3, 8
         for problem in misfit_words(page):
             problems.setdefault(problem, recipe)
 assert not problems, "".join(f"\n{recipe}: {problem}" for problem, recipe in problems.items())
+
+sheet, _ = pages(1001, 8, 7)
+height = float(sheet.get("height").removesuffix("mm"))
+assert height <= 279.4 - 2 * 12.7, "the sheet is too tall for Letter with half-inch margins"
