@@ -1,5 +1,5 @@
 #!/usr/bin/env python3
-"""Checks that what's on the built program's pages fits in the room that it has.
+"""Checks that the built program's pages fit on the paper, and that their words fit on them.
 
 A page asks for Helvetica or Arial. A computer that has neither usually draws it in DejaVu Sans,
 which is wider, so that's the font that words are measured in.
@@ -12,6 +12,10 @@ import xml.etree.ElementTree as ElementTree
 from typing import NamedTuple
 
 SVG = "{http://www.w3.org/2000/svg}"
+
+# These are in millimeters.
+PAPERS = {"A4": (210, 297), "Letter": (215.9, 279.4)}
+MARGIN = 12.7
 
 # DejaVu Sans's characters by their widths, in hundredths of the font's size.
 WIDTHS = {
@@ -92,6 +96,14 @@ def misfit_words(page):
             yield f"'{words}' runs into '{other_words}'"
 
 
+def misfit_papers(page):
+    """A page has to fit inside each paper's margins, without being shrunk."""
+    width, height = (float(page.get(side).removesuffix("mm")) for side in ("width", "height"))
+    for name, (paper_width, paper_height) in PAPERS.items():
+        if width > paper_width - 2 * MARGIN or height > paper_height - 2 * MARGIN:
+            yield f"{width} by {height} mm doesn't fit on {name}"
+
+
 def pages(seed, site_count, group_count):
     """Makes a puzzle, and returns its sheet and its key."""
     options = ["--seed", str(seed), "--sites", str(site_count), "--groups", str(group_count)]
@@ -103,10 +115,6 @@ def pages(seed, site_count, group_count):
 problems = {}
 for recipe in itertools.product([0, 1, 1002, 2**63 - 1], range(4, 9), range(3, 8)):
     for page in pages(*recipe):
-        for problem in misfit_words(page):
+        for problem in [*misfit_papers(page), *misfit_words(page)]:
             problems.setdefault(problem, recipe)
 assert not problems, "".join(f"\n{recipe}: {problem}" for problem, recipe in problems.items())
-
-sheet, _ = pages(1001, 8, 7)
-height = float(sheet.get("height").removesuffix("mm"))
-assert height <= 279.4 - 2 * 12.7, "the sheet is too tall for Letter with half-inch margins"
