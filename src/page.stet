@@ -4,7 +4,8 @@ import ./art
 import ./invent { Recipe }
 import ./svg { Font, Rect }
 
-// At 190 by 255 mm, a page fits on both A4 and Letter paper.
+// At about 182 by 245 mm, a page fits on both A4 and Letter paper, with half-inch margins.
+const mm_per_unit = 0.24
 const page_width = 760
 const page_height = 1020
 const margin = 20
@@ -30,7 +31,7 @@ pub fn Page.to_svg(self, recipe: Recipe) -> Text {
   label = "Puzzle {recipe.seed} · {recipe.site_count} sites · {recipe.group_count} groups"
   footer = svg.text(page_width / 2, 1004, label, Font { size: 11, color: svg.faint_ink }, :middle)
   document: Html = """
-    <svg xmlns="http://www.w3.org/2000/svg" width="{page_width / 4}mm" height="{page_height / 4}mm" viewBox="0 0 {page_width} {page_height}" font-family="Helvetica, Arial, sans-serif">
+    <svg xmlns="http://www.w3.org/2000/svg" width="{printed_length(page_width)}" height="{printed_length(page_height)}" viewBox="0 0 {page_width} {page_height}" font-family="Helvetica, Arial, sans-serif">
     <title>{@title}</title>
     <rect width="{page_width}" height="{page_height}" fill="{svg.white}"/>
     {@header()}{stacked(@sections)}{footer}</svg>
@@ -38,6 +39,8 @@ pub fn Page.to_svg(self, recipe: Recipe) -> Text {
     """
   document.xml()
 }
+
+fn printed_length(units: Int) -> Text { "{(F64(units) * mm_per_unit).to_fixed(1)}mm" }
 
 fn Page.header(self) -> Html {
   svg.group("header", [

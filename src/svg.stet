@@ -1,4 +1,4 @@
-// The few shapes that the pages are drawn with. A unit is a quarter of a millimeter.
+// The few shapes that the pages are drawn with. A unit is about a quarter of a millimeter.
 import markup
 
 pub const ink = "#33261a"
