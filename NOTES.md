@@ -2,11 +2,17 @@
 
 ## Open questions
 - **Does "only one bracket" range over every shape of bracket?** We take it to mean the one shape
-  that the sheet prints, since the reader fills in that bracket and doesn't draw another.
+  that the sheet prints, since the reader fills in that bracket and doesn't draw another. A reader who
+  does draw another shape can make the named site win in other ways, as in each of 1,000 puzzles
+  that we tried. Ruling those out would need a different kind of puzzle.
 - **Which swaps "leave the same contests"?** We count only the exchange of the two sides of a vote,
   each with all that feeds it. If a site could meet the same two rivals in either order, we count
   two brackets and don't print that puzzle. So the answer is unique on the looser reading too.
 - **May the named site share the most first choices?** We say no. Some site always has more.
+- **Is "unpopular" only about first choices?** We say yes. With 4 sites, the named one has to beat two
+  of its three rivals, so no site wins more pairings, and in about a quarter of puzzles it has the
+  best average rank. That's rare with 5 sites, and we haven't seen it with more. We could drop the
+  4-site size, or refuse those puzzles, but some numbers would then lose their puzzles (rule 7).
 
 ## Rules that must always hold
 1. Every tally is what I get by counting the bees on the printed ballots.
