@@ -1,18 +1,10 @@
 # Notes
 
 ## Open questions
-- **Does "only one bracket" range over every shape of bracket?** We take it to mean the one shape
-  that the sheet prints, since the reader fills in that bracket and doesn't draw another. A reader who
-  does draw another shape can make the named site win in other ways, as in each of 1,000 puzzles
-  that we tried. Ruling those out would need a different kind of puzzle.
-- **Which swaps "leave the same contests"?** We count only the exchange of the two sides of a vote,
-  each with all that feeds it. If a site could meet the same two rivals in either order, we count
-  two brackets and don't print that puzzle. So the answer is unique on the looser reading too.
-- **May the named site share the most first choices?** We say no. Some site always has more.
-- **Is "unpopular" only about first choices?** We say yes. With 4 sites, the named one has to beat two
-  of its three rivals, so no site wins more pairings, and in about a quarter of puzzles it has the
-  best average rank. That's rare with 5 sites, and we haven't seen it with more. We could drop the
-  4-site size, or refuse those puzzles, but some numbers would then lose their puzzles (rule 7).
+- **What is a "character" of a name?** We count Unicode code points, and compare names by them. So
+  an accent that's stored apart from its letter counts towards the 40, and the two ways to store
+  "Zoë" are two names. A control character is one of Unicode's category Cc, so the marks that set
+  the direction of text are allowed.
 
 ## Rules that must always hold
 1. Every tally is what I get by counting the bees on the printed ballots.
@@ -23,8 +15,17 @@
 6. The key belongs to its sheet, and the sheet doesn't give the answer away.
 7. A number, with the same sites and groups, gives the same puzzle in every release, so that a
    teacher can make the key for a sheet that was printed earlier.
+8. A bracket copied from a classmate never wins on my sheet, unless we're at least B places apart in
+   the list. B is how many brackets that size has.
+9. Each pupil's sheet, key and marking row are of one puzzle, the one that its number makes alone,
+   and the sheets' file holds no answer.
+10. Adding names to the end of the list changes nobody else's puzzle.
 
 ## Other rules
+- "Only one bracket" is about the shape that the sheet prints. Another shape may also let the named
+  site win.
+- A swap exchanges the two sides of a vote, each with all that feeds it.
+- "Unpopular" is about first choices alone.
 - The bracket is as even as it can be. With 5, 6 or 7 sites, some seats skip the first round.
 - A round is one row of the printed bracket, so with 5 sites the first round has just one vote.
 - Groups have 3 to 15 bees. No two have the same size or the same ranking, and the total is odd.
@@ -32,3 +33,18 @@
 - No site has fewer first choices than the named one, which also loses head to head to the favorite.
 - The sheet's grid has one pairing filled in as an example, which is always the Attic and the Barrel.
 - Making a puzzle again replaces its two files. If the key can't be saved, the sheet stays.
+- A class list is UTF-8, with or without a byte order mark, and its lines end with LF or CR LF. Each
+  run of spaces and tabs becomes one space, the ends are trimmed, and empty lines are skipped.
+- A list has 1 to 40 names of at most 40 characters, with no control characters and no two exactly
+  alike. Any other list exits 2, one that can't be read exits 1, and neither saves anything.
+- Only a list's first problem is reported. A bad or repeated name is given as `line N`, counting
+  every line, and comes before a wrong number of names.
+- The first pupil gets the number `--seed`. Each later one gets the next number up whose answer is
+  none of the previous B − 1 pupils' answers, apart from swaps. After the largest number comes 0.
+- With more than B pupils the set is still made, with a warning that answers repeat.
+- A class set's sheets, keys and marking page are saved in that order, replacing earlier ones. A
+  failed save exits 1 and leaves those already saved. Nothing is printed until all three are saved.
+- A pupil's name has a line to itself above the page's title. A name that might not fit, there or on
+  the marking page, is printed smaller, and is never cut short.
+- An answer is written with initials, and each vote in parentheses. The side with more sites goes
+  first, or if they have as many, the side with the alphabetically earliest site.
