@@ -17,6 +17,7 @@ table Nest  | title: Str  | tint: Str {
 }
 
 pub fn name(site: Site) -> Str { Nest.all[site].title }
+pub fn initial(site: Site) -> Str { name(site)[..1] }
 
 // Draws the site's picture and name on a tile of its color.
 pub fn chip(site: Site, rect: Rect) -> Html {
@@ -26,7 +27,7 @@ pub fn chip(site: Site, rect: Rect) -> Html {
 
 // The same with just the initial, for where the name won't fit.
 pub fn badge(site: Site, rect: Rect) -> Html {
-  tile(site, rect, 36, name(site)[..1], Font { size: 14, weight: :bold })
+  tile(site, rect, 36, initial(site), Font { size: 14, weight: :bold })
 }
 
 // `width` is the room for the picture and the longest label, so that a column of tiles lines up.
