@@ -1,0 +1,47 @@
+fn numbered(count: Size) -> Text { List.filled_by(count, at => "Pupil {at + 1}\n").join("") }
+
+test "names keep their order, and are tidied" {
+  expect names("Cleo\nAda\nBen") == ["Cleo", "Ada", "Ben"]
+  expect names("\u{feff}  Zoë\t O'Neil \r\n\r\n \t\r\nSam & <Jo>\r\n")
+    == ["Zoë O'Neil", "Sam & <Jo>"]
+}
+
+test "a list has 1 to 40 names" {
+  expect names(each("", "\u{feff}", "\n \t\r\n")) fails :no_names
+  expect names("Ada") == ["Ada"]
+  expect names(numbered(40) + "\n\n").size == 40
+  expect names(numbered(41)) fails :too_many_names(41)
+}
+
+test "a name has at most 40 characters once it's tidied, however many bytes they take" {
+  letter = each("a", "ñ", "李", "🐝")
+  expect names(" {letter.repeat(20)} \t {letter.repeat(19)} ")[0].char_count() == 40
+  expect names("Ada\n\n{letter.repeat(41)}") fails :long_name(3)
+}
+
+test "a control character is refused, even at the end of a name or alone" {
+  control = each("\u{0}", "\u{b}", "\u{c}", "\r", "\u{1b}", "\u{7f}", "\u{85}", "\u{9f}")
+  name = each("B{control}en", "{control}Ben", "Ben{control}", "{control}")
+  expect names("Ada\r\n\r\n{name}\r\n") fails :control_character(3)
+}
+
+test "other spaces, joiners and direction marks stay as they were typed" {
+  name = each("Ada\u{a0}Lee\u{a0}", "علی\u{200c}رضا", "\u{200f}נועה")
+  expect names(name) == [name]
+}
+
+test "two names are refused only if they're exactly alike once they're tidied" {
+  expect names("Ada Lee\n\nBen\n Ada  Lee\n") fails :repeated_name(4, 1)
+  expect names("\u{feff}Ada\r\nAda") fails :repeated_name(2, 1)
+  expect names("Zoe\nzoe\nZoë\nZoe\u{308}").size == 4
+}
+
+test "Latin-1 and UTF-16 are refused" {
+  expect names(['Z', 'o', 0xeb]) fails :not_utf8
+  expect names([0xff, 0xfe, 'A', 0]) fails :not_utf8
+}
+
+test "the names of any list are read back unchanged" (list: Text) {
+  found = names(list) catch _ { return }
+  expect names("\u{feff}{found.join("\r\n")}") == found
+}
