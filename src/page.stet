@@ -2,12 +2,15 @@
 import markup
 import ./art
 import ./invent { Recipe }
+import ./lettering { font_to_fit }
 import ./svg { Font, Rect }
 
-// At about 182 by 245 mm, a page fits on both A4 and Letter paper, with half-inch margins.
+// At about 182 by 245 mm, a page fits on both A4 and Letter paper, with half-inch margins. So
+// does one with a name, at 251 mm, but Letter has no room for more than 254.
 const mm_per_unit = 0.24
 const page_width = 760
 const page_height = 1020
+const name_strip_height = 24
 const margin = 20
 const sections_top = 132
 const sections_bottom = 994
@@ -27,17 +30,35 @@ pub data Page {
   sections: List<Section>,
 }
 
-pub fn Page.to_svg(self, recipe: Recipe) -> Text {
-  label = "Puzzle {recipe.seed} · {recipe.site_count} sites · {recipe.group_count} groups"
-  footer = svg.text(page_width / 2, 1004, label, Font { size: 11, color: svg.faint_ink }, :middle)
-  document: Html = """
-    <svg xmlns="http://www.w3.org/2000/svg" width="{printed_length(page_width)}" height="{printed_length(page_height)}" viewBox="0 0 {page_width} {page_height}" font-family="Helvetica, Arial, sans-serif">
+pub fn Page.to_svg(self, recipe: Recipe) -> Text { @framed(0, @contents(label(recipe))).xml() }
+
+// The same page, with the name on a strip of its own above it.
+pub fn Page.with_name(self, recipe: Recipe, name: Str) -> Html {
+  name_line = svg.text(margin, -6, name, font_to_fit(name, content_width, 18))
+  @framed(-name_strip_height, Html.join([@contents(label(recipe)), name_line]))
+}
+
+fn label(recipe: Recipe) -> Text {
+  "Puzzle {recipe.seed} · {recipe.site_count} sites · {recipe.group_count} groups"
+}
+
+// Shows the drawing from the height `top` down to the foot of the page.
+fn Page.framed(self, top: Int, drawing: Html) -> Html {
+  height = page_height - top
+  """
+    <svg xmlns="http://www.w3.org/2000/svg" width="{printed_length(page_width)}" height="{printed_length(height)}" viewBox="0 {top} {page_width} {height}" font-family="Helvetica, Arial, sans-serif">
     <title>{@title}</title>
-    <rect width="{page_width}" height="{page_height}" fill="{svg.white}"/>
-    {@header()}{stacked(@sections)}{footer}</svg>
+    {drawing}</svg>
 
     """
-  document.xml()
+}
+
+fn Page.contents(self, foot: Str) -> Html {
+  footer = svg.text(page_width / 2, 1004, foot, Font { size: 11, color: svg.faint_ink }, :middle)
+  """
+    <rect width="{page_width}" height="{page_height}" fill="{svg.white}"/>
+    {@header()}{stacked(@sections)}{footer}
+    """
 }
 
 fn printed_length(units: Int) -> Text { "{(F64(units) * mm_per_unit).to_fixed(1)}mm" }
