@@ -1,4 +1,4 @@
-// The frame that the sheet and the key share: a title, a banner, some sections and a footer.
+// The frame that every page shares: a title, a banner, some sections and a footer.
 import markup
 import ./art
 import ./invent { Recipe }
@@ -30,9 +30,10 @@ pub data Page {
   sections: List<Section>,
 }
 
-pub fn Page.to_svg(self, recipe: Recipe) -> Text { @framed(0, @contents(label(recipe))).xml() }
+pub fn Page.to_svg(self, recipe: Recipe) -> Text { @to_svg_with_foot(label(recipe)) }
+pub fn Page.to_svg_with_foot(self, foot: Str) -> Text { @framed(0, @contents(foot)).xml() }
 
-// The same page, with the name on a strip of its own above it.
+// The page that `to_svg` makes, with the name on a strip of its own above it.
 pub fn Page.with_name(self, recipe: Recipe, name: Str) -> Html {
   name_line = svg.text(margin, -6, name, font_to_fit(name, content_width, 18))
   @framed(-name_strip_height, Html.join([@contents(label(recipe)), name_line]))

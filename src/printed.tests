@@ -11,5 +11,5 @@ pub fn texts(page: Str) -> List<Text> {
 // Returns the words from the start of the group that has this name to the next section's heading.
 pub fn texts_of(page: Str, name: Str) -> List<Text> {
   rest = page.cut_text("<g class=\"{name}\">").1 else panic("the page has no {name}")
-  texts(rest.cut_text("<g class=\"heading\">").0).filter(words => not words.starts_with("Puzzle"))
+  texts(rest.cut_text("<g class=\"heading\">").0).filter(words => not words.starts_with("Puzzle "))
 }

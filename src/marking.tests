@@ -1,0 +1,34 @@
+import ./deal { deal }
+import ./printed { texts, texts_of }
+import ./roster { max_pupils }
+
+test "each pupil has a row, and the foot says how to make the set again" {
+  first = Recipe { seed: 7, site_count: 6, group_count: 5 }
+  expect texts_of(marking_page(deal(["Zoë", "Sam & <Jo>"], first), first), "pupils") == [
+    "Name",
+    "Puzzle",
+    "Named site",
+    "Answer",
+    "Zoë",
+    "7",
+    "Chimney",
+    "(((A F) C) ((B E) D))",
+    "Sam &amp; &lt;Jo&gt;",
+    "8",
+    "Attic",
+    "(((C F) A) ((D E) B))",
+    "Class set · seed 7 · 6 sites · 5 groups",
+  ]
+}
+
+test "a gradebook's line has the same four things, with the name as it was typed" {
+  pupils = deal(["Sam & <Jo>"], Recipe { seed: 7, site_count: 6, group_count: 5 })
+  expect gradebook_line(pupils[0]) == "Sam & <Jo>\t7\tChimney\t(((A F) C) ((B E) D))"
+}
+
+test "the largest class fits on the page" {
+  first = Recipe { seed: 1, site_count: 4, group_count: 3 }
+  names = List.filled_by(max_pupils, at => "Pupil {at + 1}")
+  page = marking_page(deal(names, first), first)
+  expect texts(page).filter(words => words.starts_with("Pupil")) == names
+}
