@@ -1,8 +1,12 @@
-// Reads the options, invents a puzzle and saves its pages.
+// Reads the options, invents a puzzle or a class set, and saves its pages.
 import cli
 import io
+import ./booklet
+import ./deal { bracket_count, deal }
 import ./invent { GroupCount, Recipe, invent }
 import ./key { key }
+import ./marking { gradebook_line, marking_page }
+import ./roster
 import ./sheet { sheet }
 import ./swarm { SiteCount }
 
@@ -12,9 +16,10 @@ data Options {
   sites: SiteCount = 6,    // how many nest sites
   groups: GroupCount = 5,  // how many groups of scouts
   out: cli.File?,          // the folder to save in (default: this one)
+  class: cli.File?,        // a list of names, one to a line, to make a puzzle for each
 }
 
-Options is cli.Cli { out as "-o --out FOLDER" }
+Options is cli.Cli { out as "-o --out FOLDER", class as "--class FILE" }
 
 type Seed = Int where it >= 0
 
@@ -37,12 +42,59 @@ fn save_puzzle(recipe: Recipe, folder: Path) {
   Console.print("{sheet_path}\n{key_path}")
 }
 
+fn save_class_set(names: [Text], first: Recipe, folder: Path) {
+  // Nothing is removed, so a failed save leaves the files that were saved before it.
+  claim never uses files except [io.make_folders, io.save]
+
+  // It only reports success, or prints anything, once all three files are saved.
+  claim if succeeds { io.save.calls.size == 3 and not (io.save failed _) }
+  claim if fails { Console.print never called }
+
+  pupils = deal(names, first)
+  io.make_folders(folder)
+
+  stem = "class-{first.seed}-{first.site_count}x{first.group_count}"
+  sheets_path: Path = "{folder}/{stem}-sheets.html"
+  keys_path: Path = "{folder}/{stem}-keys.html"
+  marking_path: Path = "{folder}/{stem}-marking.svg"
+  io.save(sheets_path, booklet.sheets(pupils))
+  io.save(keys_path, booklet.keys(pupils))
+  io.save(marking_path, marking_page(pupils, first))
+  for pupil in pupils { Console.print(gradebook_line(pupil)) }
+  Console.print("{sheets_path}\n{keys_path}\n{marking_path}")
+}
+
+fn make_class_set(list: Path, first: Recipe, folder: Path) {
+  // A list that's refused, or can't be read, saves nothing.
+  claim before io.make_folders(_) { roster.names returned _ }
+  claim before io.save(_, _) { roster.names returned _ }
+
+  names = roster.names(io.read(list))
+  save_class_set(names, first, folder)
+
+  brackets = bracket_count(first.site_count)
+  if names.size > brackets {
+    Log.line(
+      "rig-the-vote: warning: {first.site_count} sites have only {brackets} brackets, so answers repeat every {brackets} pupils. More sites would help."
+    )
+  }
+}
+
 fn main() -> u8 {
   options = cli.read<Options>("rig-the-vote") catch e { return cli.report(e) }
   seed = options.seed else Random.below(1_000_000)
   recipe = Recipe { seed, site_count: options.sites, group_count: options.groups }
   folder: Path = options.out?.path() else "."
-  save_puzzle(recipe, folder) catch e { return io.report(1, "rig-the-vote: {e}") }
+  if options.class is some(list) {
+    make_class_set(list.path(), recipe, folder) catch e {
+      return match e {
+        roster.Problem(problem) => io.report(2, "rig-the-vote: {list}: {problem}")
+        io.Error(error) => io.report(1, "rig-the-vote: {error}")
+      }
+    }
+  } else {
+    save_puzzle(recipe, folder) catch e { return io.report(1, "rig-the-vote: {e}") }
+  }
 
   0
 }

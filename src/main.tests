@@ -105,3 +105,177 @@ test "two runs can save in one folder at the same time" with scenarios {
   second = each(small_puzzle, "--seed 8 --sites 4 --groups 3")
   with_tool(() => scenarios.check_concurrent("{small_puzzle} --out class", "{second} --out class"))
 }
+
+// Class sets
+
+fn run_class(list: [u8], options: Str) -> CommandResult {
+  write_file("list.txt", list)
+  run_command("--class list.txt {options}")
+}
+
+test "a class set lists its pupils, and then its three files" with scenarios {
+  with_tool(() => {
+    list = "Ada\nBen\nCleo\n"
+    outcome = run_class(list, "--seed 7")
+    expect outcome.exit_code == 0 and outcome.stderr == ""
+    expect outcome.stdout == """
+      Ada\t7\tChimney\t(((A F) C) ((B E) D))
+      Ben\t8\tAttic\t(((C F) A) ((D E) B))
+      Cleo\t9\tDovecote\t(((A B) E) ((C F) D))
+      ./class-7-6x5-sheets.html
+      ./class-7-6x5-keys.html
+      ./class-7-6x5-marking.svg
+
+      """
+  })
+}
+
+test "a pupil doesn't get a number whose answer a classmate has" with scenarios {
+  with_tool(() => {
+    list = "Ada\nBen\nCleo\nDev\n"
+    outcome = run_class(list, "--seed 34 --sites 5 --groups 4")
+    expect outcome.exit_code == 0 and outcome.stderr == ""
+    expect outcome.stdout == """
+      Ada\t34\tBarrel\t(((A E) C) (B D))
+      Ben\t35\tDovecote\t(((B E) A) (C D))
+      Cleo\t36\tDovecote\t(((A B) C) (D E))
+      Dev\t38\tChimney\t(((B D) E) (A C))
+      ./class-34-5x4-sheets.html
+      ./class-34-5x4-keys.html
+      ./class-34-5x4-marking.svg
+
+      """
+  })
+}
+
+test "a class with more pupils than brackets is made, with a warning" with scenarios {
+  with_tool(() => {
+    list = "Ada\nBen\nCleo\nDev\nEli\nFay\nGus\n"
+    outcome = run_class(list, "--seed 1 --sites 4 --groups 3")
+    expect outcome.exit_code == 0
+    expect outcome.stderr.contains("answers repeat every 3 pupils. More sites would help.")
+    expect outcome.stdout == """
+      Ada\t1\tDovecote\t((A D) (B C))
+      Ben\t2\tChimney\t((A C) (B D))
+      Cleo\t4\tChimney\t((A B) (C D))
+      Dev\t5\tChimney\t((A D) (B C))
+      Eli\t6\tDovecote\t((A C) (B D))
+      Fay\t8\tAttic\t((A B) (C D))
+      Gus\t16\tDovecote\t((A D) (B C))
+      ./class-1-4x3-sheets.html
+      ./class-1-4x3-keys.html
+      ./class-1-4x3-marking.svg
+
+      """
+  })
+}
+
+test "a list from a spreadsheet is tidied, and its set is saved in a new folder" with scenarios {
+  with_tool(() => {
+    list =
+      "\u{feff}  Zoë\t O'Neil \r\n\r\n \t\r\nSam & <Jo>\r\nMaría Fernanda Rodríguez de la Peña Ruiz"
+    outcome = run_class(list, "--seed 7 --sites 8 --groups 7 --out out/7b")
+    expect outcome.exit_code == 0 and outcome.stderr == ""
+    expect outcome.stdout == """
+      Zoë O'Neil\t7\tAttic\t(((A C) (B G)) ((D E) (F H)))
+      Sam & <Jo>\t8\tDovecote\t(((A G) (B F)) ((C E) (D H)))
+      María Fernanda Rodríguez de la Peña Ruiz\t9\tBarrel\t(((A H) (C G)) ((B D) (E F)))
+      out/7b/class-7-8x7-sheets.html
+      out/7b/class-7-8x7-keys.html
+      out/7b/class-7-8x7-marking.svg
+
+      """
+  })
+}
+
+test "a class's numbers go on from the largest to 0" with scenarios {
+  with_tool(() => {
+    list = "Ada\nBen\nCleo\n"
+    outcome = run_class(list, "--seed 9223372036854775806 --sites 7 --groups 3")
+    expect outcome.exit_code == 0 and outcome.stderr == ""
+    expect outcome.stdout == """
+      Ada\t9223372036854775806\tDovecote\t(((C F) (E G)) ((A B) D))
+      Ben\t9223372036854775807\tChimney\t(((A F) (C D)) ((E G) B))
+      Cleo\t0\tBarrel\t(((A C) (D E)) ((F G) B))
+      ./class-9223372036854775806-7x3-sheets.html
+      ./class-9223372036854775806-7x3-keys.html
+      ./class-9223372036854775806-7x3-marking.svg
+
+      """
+  })
+}
+
+const class_files = ["class-7-4x3-sheets.html", "class-7-4x3-keys.html", "class-7-4x3-marking.svg"]
+
+test "there's only a warning if there are more pupils than brackets" with scenarios {
+  with_tool(() => {
+    expect run_class("Ada\nBen\nCleo", small_puzzle).stderr == ""
+    expect run_class("Ada\nBen\nCleo\nDev", small_puzzle).stderr.contains("repeat")
+  })
+}
+
+test "a bad list exits 2 and saves nothing" with scenarios {
+  crowd = List.filled_by(41, at => "Pupil {at + 1}\n").join("")
+  (list, message) = each(
+    (concat(["Ada Lee\n\nBen\n Ada  Lee\n"]), "line 4: the name is already on line 1"),
+    (concat(["\nA\u{7}da"]), "line 2: the name has a control character"),
+    (concat(["a".repeat(41)]), "line 1: the name has more than 40 characters"),
+    (concat([crowd]), "the list has 41 names, and the most is 40"),
+    (concat(["\n"]), "the list has no names, and needs 1 to 40"),
+    (concat(["Zo", [0xeb]]), "the list isn't UTF-8 text"),
+  )
+  with_tool(() => {
+    expect run_class(list, small_puzzle)
+      == CommandResult { exit_code: 2, stderr: "rig-the-vote: list.txt: {message}\n" }
+    for name in class_files { expect read_file(name) is none }
+  })
+}
+
+test "a list that can't be read exits 1" with scenarios {
+  with_tool(() => {
+    write_file("folder/list.txt", "Ada")
+    for list in ["missing.txt", "folder"] {
+      outcome = run_command("--class {list} --seed 1")
+      expect outcome.exit_code == 1 and outcome.stdout == ""
+      expect outcome.stderr.contains(list)
+    }
+  })
+}
+
+test "a class set with a random seed can be made again from its first number" with scenarios {
+  with_tool(() => {
+    first = run_class("Ada\nBen", "--sites 4")
+    seed = first.stdout.split('\t').get(1) else panic("the first line has no number")
+    expect run_class("Ada\nBen", "--sites 4 --seed {seed}") == first
+  })
+}
+
+test "making a class set again replaces its three files" with scenarios {
+  with_tool(() => {
+    expect run_class("Ada\nBen", small_puzzle).exit_code == 0
+    expect run_class("Cleo", small_puzzle).exit_code == 0
+    expect run_class("Cleo", "{small_puzzle} --out fresh").exit_code == 0
+    for name in class_files { expect saved(name) == saved("fresh/{name}") }
+  })
+}
+
+test "a class set's failed save prints nothing, and leaves the earlier files" with scenarios {
+  blocked = each(0..3)
+  with_tool(() => {
+    expect run_class("Ada", "{small_puzzle} --out fresh").exit_code == 0
+    write_file("{class_files[blocked]}/in-the-way", "")
+
+    outcome = run_class("Ada", small_puzzle)
+    expect outcome.exit_code == 1 and outcome.stdout == ""
+    expect outcome.stderr.contains(class_files[blocked])
+    for name in class_files[..blocked] { expect saved(name) == saved("fresh/{name}") }
+  })
+}
+
+test "two class sets can be saved in one folder at the same time" with scenarios {
+  second = each(small_puzzle, "--seed 8 --sites 4 --groups 3")
+  with_tool(() => {
+    write_file("list.txt", "Ada\nBen")
+    scenarios.check_concurrent("--class list.txt {small_puzzle}", "--class list.txt {second}")
+  })
+}
