@@ -11,10 +11,11 @@ pub fn font_to_fit(name: Str, room: Int, largest: Int) -> Font {
 // In hundredths of the font's size, for Helvetica, Arial and DejaVu Sans alike.
 fn generous_width(c: Char) -> Int {
   match c {
-    'm' | 'w' => 102
-    'a'..='z' | ' ' => 68
-    '!'..='~' => 102
+    'm' | 'w' | 'M' | 'W' | '@' | '%' | 'ω' | 'ж' | 'м' | 'ф' | 'ш' | 'щ' | 'ы' | 'ю' => 102
+    ' ' | 'a'..='z' | 'α'..='ω' | 'а'..='я' => 70
+    '!'..='~' => 84
     _ if unicode.char_width(c) == 0 => 0  // such as an accent, which sits on its letter
+    '\u{370}'..='\u{6ff}' => 120          // from Greek and Cyrillic to Hebrew and Arabic
     _ if unicode.is_letter(c) => 150
     else => 200
   }
@@ -22,6 +23,7 @@ fn generous_width(c: Char) -> Int {
 
 test "an ordinary name is printed in full size, and a wide one smaller" {
   expect font_to_fit("María Fernanda Rodríguez de la Peña Ruiz", 720, 18).size == 18
+  expect font_to_fit("Александра Константиновна Преображенская", 720, 18).size == 18
   expect font_to_fit("W".repeat(40), 720, 18).size == 17
   expect font_to_fit("李".repeat(40), 720, 18).size == 12
 }
