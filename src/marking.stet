@@ -5,6 +5,7 @@ import ./invent { Recipe }
 import ./lettering { font_to_fit }
 import ./notation { written }
 import ./page { Figure, Page, Section, content_width }
+import ./roster { max_pupils }
 import ./sites
 import ./svg { Font, Rect }
 
@@ -73,7 +74,8 @@ fn figure(rows: [Row]) -> Figure {
     parts.push(svg.group("pupil", [stripe, Html.join(words)]))
   }
 
-  Figure { height: (rows.size + 1) * row_height, drawing: svg.group("pupils", parts) }
+  // A small class takes a full one's room, so that its rows begin at the top of the page.
+  Figure { height: (max_pupils + 1) * row_height, drawing: svg.group("pupils", parts) }
 }
 
 fn cells(row: Row, top: Int, number_x: Int, name_font: Font, font: Font) -> List<Html> {

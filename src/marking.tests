@@ -1,6 +1,5 @@
 import ./deal { deal }
 import ./printed { texts, texts_of }
-import ./roster { max_pupils }
 
 test "each pupil has a row, and the foot says how to make the set again" {
   first = Recipe { seed: 7, site_count: 6, group_count: 5 }
@@ -31,4 +30,11 @@ test "the largest class fits on the page" {
   names = List.filled_by(max_pupils, at => "Pupil {at + 1}")
   page = marking_page(deal(names, first), first)
   expect texts(page).filter(words => words.starts_with("Pupil")) == names
+}
+
+test "the rows begin in the same place, whatever the class's size" {
+  first = Recipe { seed: 1, site_count: 4, group_count: 3 }
+  alone = marking_page(deal(["Ada"], first), first)
+  with_others = marking_page(deal(["Ada", "Ben", "Cleo"], first), first)
+  expect alone.cut_text("Ada").0 == with_others.cut_text("Ada").0
 }
