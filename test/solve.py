@@ -336,11 +336,12 @@ def check(seed, site_count, group_count):
     return sheet
 
 
-fingerprint = hashlib.sha256()
-for site_count, group_count in itertools.product(range(4, 9), range(3, 8)):
-    for seed in range(2 if site_count == 8 else 6):
-        sheet = check(seed, site_count, group_count)
-        fingerprint.update(repr((sheet.outsider, sheet.ballots)).encode())
+if __name__ == "__main__":
+    fingerprint = hashlib.sha256()
+    for site_count, group_count in itertools.product(range(4, 9), range(3, 8)):
+        for seed in range(2 if site_count == 8 else 6):
+            sheet = check(seed, site_count, group_count)
+            fingerprint.update(repr((sheet.outsider, sheet.ballots)).encode())
 
-# Sheets that have been printed need their keys, so these numbers have to keep their puzzles.
-assert fingerprint.hexdigest()[:16] == "fddd843d813c2bc0", "a number gives a different puzzle"
+    # Sheets that have been printed need their keys, so these numbers have to keep their puzzles.
+    assert fingerprint.hexdigest()[:16] == "fddd843d813c2bc0", "a number gives a different puzzle"

@@ -1,0 +1,114 @@
+#!/usr/bin/env python3
+"""Checks the built program's class sets against the pages that it makes one at a time.
+
+It solves each number's own sheet by brute force, and deals the puzzles by the rule in NOTES.md.
+"""
+import itertools
+import os
+import re
+import subprocess
+import xml.etree.ElementTree as ElementTree
+from pathlib import Path
+from typing import NamedTuple
+
+from solve import SVG, Sheet, parts
+
+BRACKETS = {4: 3, 5: 30, 6: 90, 7: 315, 8: 315}
+NAMES = ["Zoë O'Neil", 'Sam & <Jo> "&amp;"', "</svg><!--", *(f"Pupil {n}" for n in range(4, 41))]
+
+
+def run(seed, site_count, group_count, *more):
+    options = ["--seed", str(seed), "--sites", str(site_count), "--groups", str(group_count), *more]
+    command = [os.environ["PROGRAM"], *options]
+    return subprocess.run(command, capture_output=True, encoding="utf-8", timeout=120, check=True)
+
+
+def written(sheet, seating):
+    """The bracket in parentheses, by the lines that the sheet draws."""
+
+    def order(side):
+        initials = re.findall("[A-H]", side)
+        return -len(initials), min(initials)
+
+    sides = {seat: site[0] for seat, site in zip(sheet.seats, seating)}
+    for left, right, winner in sheet.votes:
+        sides[winner] = "({} {})".format(*sorted([sides[left], sides[right]], key=order))
+    return sides[winner]
+
+
+class Puzzle(NamedTuple):
+    number: int
+    pages: list
+    sheet: Sheet
+    seating: tuple
+    answer: str
+
+
+def alone(number, size):
+    pages = [ElementTree.parse(path).getroot() for path in run(number, *size).stdout.splitlines()]
+    sheet = Sheet(pages[0])
+    seatings = itertools.permutations(sheet.sites)
+    seating = next(seating for seating in seatings if sheet.play(seating)[1] == sheet.outsider)
+    return Puzzle(number, pages, sheet, seating, written(sheet, seating))
+
+
+def deal(count, number, size):
+    dealt = []
+    while len(dealt) < count:
+        puzzle = alone(number, size)
+        if all(puzzle.answer != other.answer for other in dealt[-(BRACKETS[size[0]] - 1) :]):
+            dealt.append(puzzle)
+        number = (number + 1) % 2**63
+    return dealt
+
+
+def check_booklet(path, names, own_pages):
+    """The file holds those pages, each with its name, and nothing else but its heading."""
+    html = Path(path).read_text(encoding="utf-8")
+    svg = re.compile(r"<svg .*?</svg>", re.S)
+    assert re.fullmatch(
+        r'<!doctype html><html lang="en"><head><meta charset="utf-8">'
+        r"<title>(Sheets|Keys): Rig the Order of Voting</title><style>[^<]*</style></head>"
+        r"<body></body></html>",
+        svg.sub("", html).replace("\n", ""),
+    )
+    assert not re.search(r"href|src=|url\(|@import|<!--", html)
+    for source, name, own in zip(svg.findall(html), names, own_pages, strict=True):
+        *drawing, label = ElementTree.fromstring(source)
+        assert (label.tag, label.text, len(label)) == (SVG + "text", name, 0)
+        assert list(map(ElementTree.tostring, drawing)) == list(map(ElementTree.tostring, own))
+
+
+def check(count, seed, *size):
+    print(count, seed, *size)
+    names, brackets = NAMES[:count], BRACKETS[size[0]]
+    Path("list.txt").write_text("\n".join(names), encoding="utf-8")
+    outcome = run(seed, *size, "--class", "list.txt")
+    *lines, sheets, keys, marking = outcome.stdout.splitlines()
+    assert ("repeat" in outcome.stderr) == (count > brackets)
+
+    dealt = deal(count, seed, size)
+    rows = [[name, str(p.number), p.sheet.outsider, p.answer] for name, p in zip(names, dealt)]
+    assert [line.split("\t") for line in lines] == rows
+    check_booklet(sheets, names, [puzzle.pages[0] for puzzle in dealt])
+    check_booklet(keys, names, [puzzle.pages[1] for puzzle in dealt])
+
+    page = ElementTree.parse(marking).getroot()
+    table = [row.findall(SVG + "text") for row in parts(page, "columns") + parts(page, "pupil")]
+    headings = ["Name", "Puzzle", "Named site", "Answer"]
+    assert [[cell.text for cell in row] for row in table] == [headings, *rows]
+    assert len({tuple(cell.get("x") for cell in row) for row in table}) == 1
+    foot = f"Class set · seed {seed} · {size[0]} sites · {size[1]} groups"
+    assert page.find(SVG + "text").text == foot
+
+    for (my_place, mine), (their_place, theirs) in itertools.permutations(enumerate(dealt), 2):
+        if abs(my_place - their_place) < brackets:
+            assert mine.sheet.play(theirs.seating)[1] != mine.sheet.outsider
+
+
+check(1, 7, 6, 5)
+check(40, 1, 4, 3)
+check(40, 34, 5, 4)
+check(40, 100, 6, 6)
+check(8, 5, 7, 3)
+check(40, 2**63 - 20, 8, 7)
