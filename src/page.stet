@@ -6,11 +6,11 @@ import ./lettering { font_to_fit }
 import ./svg { Font, Rect }
 
 // At about 182 by 245 mm, a page fits on both A4 and Letter paper, with half-inch margins. So
-// does one with a name, at 251 mm, but Letter has no room for more than 254.
+// does one with a name, at 252 mm, but Letter has no room for more than 254.
 const mm_per_unit = 0.24
 const page_width = 760
 const page_height = 1020
-const name_strip_height = 24
+const name_strip_height = 28
 const margin = 20
 const sections_top = 132
 const sections_bottom = 994
@@ -35,7 +35,7 @@ pub fn Page.to_svg_with_foot(self, foot: Str) -> Text { @framed(0, @contents(foo
 
 // The page that `to_svg` makes, with the name on a strip of its own above it.
 pub fn Page.with_name(self, recipe: Recipe, name: Str) -> Html {
-  name_line = svg.text(margin, -6, name, font_to_fit(name, content_width, 18))
+  name_line = svg.text(margin, -12, name, font_to_fit(name, content_width, 18))
   @framed(-name_strip_height, Html.join([@contents(label(recipe)), name_line]))
 }
 

@@ -9,6 +9,7 @@ import os
 import re
 import subprocess
 import xml.etree.ElementTree as ElementTree
+from pathlib import Path
 from typing import NamedTuple
 
 SVG = "{http://www.w3.org/2000/svg}"
@@ -20,10 +21,11 @@ MARGIN = 12.7
 # DejaVu Sans's characters by their widths, in hundredths of the font's size.
 WIDTHS = {
     "normal": {
-        27: "'", 28: "ijl", 29: "IJ", 32: " ,.·", 34: ":", 35: "f", 39: "t", 40: "!", 41: "r",
+        27: "'", 28: "ijl", 29: "IJ", 32: " ,.·", 34: ":", 35: "f", 39: "t()", 40: "!", 41: "r",
         50: "–", 52: "sz", 55: "c", 56: "L", 58: "Fk", 59: "vxy", 60: "P", 61: "TYao", 62: "e",
         63: "ESbdghnpqu", 64: "0123456789", 66: "K", 68: "AV", 69: "BRXZ", 70: "C", 73: "U",
-        75: "HN", 77: "DG", 79: "OQ", 82: "w", 86: "M", 97: "m", 99: "W",
+        75: "HN", 77: "DG", 79: "OQ", 82: "w", 86: "M", 97: "m", 99: "W", 100: "@", 107: "Œ",
+        109: "Щ",
     },
     "bold": {
         31: "'", 34: "ijl", 35: " ", 37: "IJ", 38: ",.·", 40: ":", 44: "f", 46: "!", 48: "t",
@@ -85,7 +87,8 @@ def misfit_words(page):
     texts = [
         (text.text, text_area(text, x, y)) for text, x, y in elements if text.tag == SVG + "text"
     ]
-    whole_page = Area(*map(int, page.get("viewBox").split()))
+    left, top, width, height = map(int, page.get("viewBox").split())
+    whole_page = Area(left, top, left + width, top + height)
     for words, area in texts:
         if not whole_page.holds(area):
             yield f"'{words}' runs off the page"
@@ -104,17 +107,40 @@ def misfit_papers(page):
             yield f"{width} by {height} mm doesn't fit on {name}"
 
 
-def pages(seed, site_count, group_count):
+def run(seed, site_count, group_count, *more):
+    options = ["--seed", str(seed), "--sites", str(site_count), "--groups", str(group_count), *more]
+    printed = subprocess.check_output([os.environ["PROGRAM"], *options], timeout=60)
+    return printed.decode().splitlines()
+
+
+def pages(*recipe):
     """Makes a puzzle, and returns its sheet and its key."""
-    options = ["--seed", str(seed), "--sites", str(site_count), "--groups", str(group_count)]
-    paths = subprocess.check_output([os.environ["PROGRAM"], *options], text=True, timeout=60)
-    return [ElementTree.parse(path).getroot() for path in paths.splitlines()]
+    return [ElementTree.parse(path).getroot() for path in run(*recipe)]
+
+
+def class_pages(*recipe):
+    """Makes a class set whose names are as wide as can be, and returns all of its pages."""
+    Path("list.txt").write_text("\n".join(letter * 40 for letter in "@WmOoŒЩi"), encoding="utf-8")
+    paths = run(*recipe, "--class", "list.txt")[-3:]
+    files = "".join(Path(path).read_text(encoding="utf-8") for path in paths)
+    return [ElementTree.fromstring(page) for page in re.findall(r"<svg .*?</svg>", files, re.S)]
+
+
+problems = {}
+
+
+def measure(recipe, made):
+    for page in made:
+        for problem in [*misfit_papers(page), *misfit_words(page)]:
+            problems.setdefault(problem, recipe)
 
 
 # Puzzle 1002 with 4 sites and 7 groups has the longest banner, and 2**63 - 1 the longest foot.
-problems = {}
 for recipe in itertools.product([0, 1, 1002, 2**63 - 1], range(4, 9), range(3, 8)):
-    for page in pages(*recipe):
-        for problem in [*misfit_papers(page), *misfit_words(page)]:
-            problems.setdefault(problem, recipe)
+    measure(recipe, pages(*recipe))
+
+# The longest numbers leave the least room for names on the marking page.
+for recipe in itertools.product([0, 2**63 - 20], range(4, 9), [7]):
+    measure(recipe, class_pages(*recipe))
+
 assert not problems, "".join(f"\n{recipe}: {problem}" for problem, recipe in problems.items())
