@@ -1,0 +1,37 @@
+#!/usr/bin/env python3
+"""Prints a class set in Chromium, and counts the sheets of paper that each file takes."""
+import os
+import re
+import shutil
+import subprocess
+import sys
+from pathlib import Path
+
+# The widths are in points.
+PAPERS = {"A4": 595, "Letter": 612}
+
+if not shutil.which("chromium"):
+    Path(os.environ["SKIP_FILE"]).write_text("Chromium isn't installed")
+    sys.exit()
+
+
+def printed_widths(path, paper):
+    """Chromium has no option for the paper, so a copy of the file asks for it."""
+    source = path.read_text(encoding="utf-8")
+    request = f"<style>@page {{ size: {paper} }}</style>"
+    copy, pdf = Path(f"{paper}-{path.name}"), Path(f"{paper}-{path.name}.pdf")
+    end = "</head>" if path.suffix == ".html" else "</svg>"
+    copy.write_text(source.replace(end, request + end), encoding="utf-8")
+
+    options = ["--headless", "--no-sandbox", "--user-data-dir=profile", f"--print-to-pdf={pdf}"]
+    subprocess.run(["chromium", *options, copy], capture_output=True, timeout=120, check=True)
+    widths = re.findall(rb"/MediaBox \[0 0 ([\d.]+)", pdf.read_bytes())
+    return [round(float(width)) for width in widths]
+
+
+Path("list.txt").write_text("".join(f"Pupil {n}\n" for n in range(40)))
+command = [os.environ["PROGRAM"], "--class", "list.txt", "--seed", "7"]
+paths = subprocess.check_output(command, text=True, timeout=60).splitlines()[-3:]
+for path, count in zip(paths, [40, 40, 1]):
+    for paper, width in PAPERS.items():
+        assert printed_widths(Path(path), paper) == [width] * count, (path, paper)
