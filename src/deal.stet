@@ -77,7 +77,6 @@ pub fn deal(names: [Text], first: Recipe) -> List<Pupil> {
       pupils[done].name == names[done] and has_size_of(pupils[done], first)
     }
 
-    invariant at == 0 or pupils[0].recipe == first
     invariant answers_differ_within(pupils, reach + 1)
 
     pupil = with_new_answer(name, recipe, pupils.last_items(reach))
@@ -127,14 +126,18 @@ proof fn different_answers_share_no_bracket(mine: Puzzle, theirs: Puzzle) {
   require not is_same_bracket(mine.answer, theirs.answer)
   claim no_bracket_wins_both(mine, theirs)
 
-  // A bracket that won both would have the same contests as both answers, which would be alike.
   prove every seats: List<Site> {
     if has_each_site_once(seats, mine.swarm.site_count) {
       not (wins(mine, seats) and wins(theirs, seats))
     }
   } by {
+    // A bracket that won both puzzles would have the same contests as my answer,
     same_contests_is_same_bracket(mine.swarm, seats, mine.answer)
+
+    // and as theirs,
     same_contests_is_same_bracket(mine.swarm, seats, theirs.answer)
+
+    // so the two answers would be the same bracket.
     same_contests_is_same_bracket(mine.swarm, mine.answer, theirs.answer)
   }
 }
