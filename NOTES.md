@@ -5,6 +5,8 @@
   an accent that's stored apart from its letter counts towards the 40, and the two ways to store
   "Zoë" are two names. A control character is one of Unicode's category Cc, so the marks that set
   the direction of text are allowed.
+- **Is the "bracket copied from a classmate" in rule 8 the classmate's right answer?** We say yes. A
+  classmate's wrong guess could be any bracket, so it might happen to be my answer.
 
 ## Rules that must always hold
 1. Every tally is what I get by counting the bees on the printed ballots.
