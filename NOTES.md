@@ -1,27 +1,24 @@
 # Notes
 
 ## Open questions
-- **What is a "character" of a name?** We count Unicode code points, and compare names by them. So
-  an accent that's stored apart from its letter counts towards the 40, and the two ways to store
-  "Zoë" are two names. A control character is one of Unicode's category Cc, so the marks that set
-  the direction of text are allowed.
-- **Is the "bracket copied from a classmate" in rule 8 the classmate's right answer?** We say yes. A
-  classmate's wrong guess could be any bracket, so it might happen to be my answer.
+None.
 
 ## Rules that must always hold
 1. Every tally is what I get by counting the bees on the printed ballots.
-2. Every bee votes in every pairing, and no vote is tied.
+2. Every bee votes in every pairing, and no vote is tied, even with an even number of bees.
 3. The key's bracket uses each site once, and it makes the named site win.
 4. No other bracket makes the named site win, apart from swaps that leave the same contests.
 5. The named site never has the most first choices, even jointly.
 6. The key belongs to its sheet, and the sheet doesn't give the answer away.
-7. A number, with the same sites and groups, gives the same puzzle in every release, so that a
-   teacher can make the key for a sheet that was printed earlier.
-8. A bracket copied from a classmate never wins on my sheet, unless we're at least B places apart in
-   the list. B is how many brackets that size has.
+7. What's at the foot of a page gives the same puzzle in every release, so that a teacher can make
+   the key for a sheet that was printed earlier. That's the number, the sites, the groups, and the
+   bees if `--bees` was given.
+8. A classmate's right answer never wins on my sheet, unless we're at least B places apart in the
+   list. B is how many brackets that size has.
 9. Each pupil's sheet, key and marking row are of one puzzle, the one that its number makes alone,
    and the sheets' file holds no answer.
 10. Adding names to the end of the list changes nobody else's puzzle.
+11. With `--bees N`, the groups printed on each sheet add up to exactly N, whatever a list's length.
 
 ## Other rules
 - "Only one bracket" is about the shape that the sheet prints. Another shape may also let the named
@@ -30,7 +27,13 @@
 - "Unpopular" is about first choices alone.
 - The bracket is as even as it can be. With 5, 6 or 7 sites, some seats skip the first round.
 - A round is one row of the printed bracket, so with 5 sites the first round has just one vote.
-- Groups have 3 to 15 bees. No two have the same size or the same ranking, and the total is odd.
+- Groups have 3 to 15 bees. No two have the same size or the same ranking. Without `--bees`, the
+  total is odd.
+- `--bees` takes every total that so many groups can have, odd or even, with any number of sites. Any
+  other whole number, however large, exits 2 with the range for that many groups, before a list is
+  read or anything is saved.
+- With `--bees`, each file's name has `SITESxGROUPSxBEES`, and each foot ends with ` · N bees`. The
+  puzzle needn't be the one that its number makes without `--bees`, even if that one has N bees.
 - One site, the favorite, has more first choices than any other, and it wins at least one bracket.
 - No site has fewer first choices than the named one, which also loses head to head to the favorite.
 - The sheet's grid has one pairing filled in as an example, which is always the Attic and the Barrel.
@@ -39,6 +42,8 @@
   run of spaces and tabs becomes one space, the ends are trimmed, and empty lines are skipped.
 - A list has 1 to 40 names of at most 40 characters, with no control characters and no two exactly
   alike. Any other list exits 2, one that can't be read exits 1, and neither saves anything.
+- A character is a Unicode code point, and names are compared by them, so the two ways to store "Zoë"
+  are two names. A control character is one of Unicode's category Cc.
 - Only a list's first problem is reported. A bad or repeated name is given as `line N`, counting
   every line, and comes before a wrong number of names.
 - The first pupil gets the number `--seed`. Each later one gets the next number up whose answer is
