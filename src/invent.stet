@@ -33,6 +33,7 @@ pub fn invent(recipe: Recipe) -> Puzzle {
   claim result.swarm.site_count == recipe.site_count
   claim result.swarm.groups.size == recipe.group_count
   claim are_small_and_varied(result.swarm.groups)
+  claim result.swarm.groups.sum(group => group.size) % 2 == 1
 
   // No site has fewer first choices than the outsider.
   claim every site in 0..recipe.site_count {
@@ -70,12 +71,13 @@ pub fn invent(recipe: Recipe) -> Puzzle {
   }
 }
 
-// Returns none if two groups would have the same ranking, or if a vote could be tied.
+// Returns none if two groups would have the same ranking, or if there's an even number of bees.
 fn draw_swarm(edit rng: random.Rng, recipe: Recipe) -> Swarm? {
   claim if result is some(swarm) {
     swarm.site_count == recipe.site_count
       and swarm.groups.size == recipe.group_count
       and are_small_and_varied(swarm.groups)
+      and swarm.groups.sum(group => group.size) % 2 == 1
   }
 
   var groups = List<Group>()
@@ -86,6 +88,7 @@ fn draw_swarm(edit rng: random.Rng, recipe: Recipe) -> Swarm? {
     groups.push(Group { size, ranking })
   }
 
+  if groups.sum(group => Int(group.size)) % 2 == 0 { return none }
   Swarm.of(recipe.site_count, groups)
 }
 

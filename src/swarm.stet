@@ -12,8 +12,7 @@ pub data Group { size: GroupSize, ranking: List<Site> }
 
 pub type Swarm { pub readonly site_count: SiteCount, pub readonly groups: List<Group> }
   claim every group in @groups { has_each_site_once(group.ranking, @site_count) }
-  // This is what rules out ties.
-  claim @groups.sum(group => group.size) % 2 == 1
+  claim has_no_ties(@groups, @site_count)
 
 pub spec fn has_each_site_once(sites: [Site], site_count: Int) -> Bool {
   sites.size == site_count
@@ -38,6 +37,14 @@ pub spec fn bees_preferring(groups: [Group], site: Site, rival: Site) -> Int {
   groups.sum(group => if ranks_above(group.ranking, site, rival) { group.size } else { 0 })
 }
 
+pub spec fn has_no_ties(groups: [Group], site_count: SiteCount) -> Bool {
+  every site in 0..site_count {
+    every rival in 0..site {
+      bees_preferring(groups, site, rival) != bees_preferring(groups, rival, site)
+    }
+  }
+}
+
 pub spec fn bees_ranking_first(groups: [Group], site: Site) -> Int {
   groups.sum(group => if group.ranking.first() == site { group.size } else { 0 })
 }
@@ -58,16 +65,26 @@ pub fn lists_each_site_once(sites: [Site], site_count: SiteCount) -> Bool {
     and every i in 0..sites.size { not sites[..i].has(sites[i]) }
 }
 
-// Returns none if a ranking is incomplete, or if there's an even number of bees.
+// Returns none if a ranking is incomplete, or if the vote between some two sites would be tied.
 pub fn Swarm.of(site_count: SiteCount, groups: [Group]) -> Swarm? {
   claim if result is some(swarm) { swarm.site_count == site_count and swarm.groups == groups }
   claim (result is not none)
-    == (groups.sum(group => group.size) % 2 == 1
+    == (has_no_ties(groups, site_count)
       and every group in groups { has_each_site_once(group.ranking, site_count) })
 
   if not groups.all(group => lists_each_site_once(group.ranking, site_count)) { return none }
-  if groups.sum(group => Int(group.size)) % 2 == 0 { return none }
+  if has_tie(groups, site_count) { return none }
   Swarm { site_count, groups }
+}
+
+fn has_tie(groups: [Group], site_count: SiteCount) -> Bool {
+  claim result == not has_no_ties(groups, site_count)
+
+  any site in 0..site_count {
+    any rival in 0..site {
+      count_votes(groups, site, rival) == count_votes(groups, rival, site)
+    }
+  }
 }
 
 pub fn first_sites(count: SiteCount) -> List<Site> {
@@ -89,11 +106,17 @@ fn Group.prefers(self, site: Site, rival: Site) -> Bool {
   @ranking[site_at + 1..].has(rival)
 }
 
+fn count_votes(groups: [Group], site: Site, rival: Site) -> Int {
+  claim result == bees_preferring(groups, site, rival)
+
+  groups.sum(group => if group.prefers(site, rival) { Int(group.size) } else { 0 })
+}
+
 // Returns how many bees vote for `site` when it meets `rival`.
 pub fn Swarm.votes(self, site: Site, rival: Site) -> Int {
   claim result == bees_preferring(@groups, site, rival)
 
-  @groups.sum(group => if group.prefers(site, rival) { Int(group.size) } else { 0 })
+  count_votes(@groups, site, rival)
 }
 
 pub fn Swarm.beats(self, site: Site, rival: Site) -> Bool {

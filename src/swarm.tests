@@ -20,8 +20,23 @@ test "every pairing has exactly one winner" (site_count: SiteCount, seed: Int) {
 
 test "a swarm that could tie is refused" {
   expect Swarm.of(4, []) is none
-  expect Swarm.of(4, [Group { size: 2, ranking: [0, 1, 2, 3] }]) is none
+  expect Swarm.of(4, [Group { size: 2, ranking: [0, 1, 2, 3] }]) is not none
   expect Swarm.of(4, [Group { size: 3, ranking: [0, 1, 2, 3] }]) is not none
+}
+
+test "one tied pairing is enough to refuse a swarm" {
+  // The two rankings differ only in the order of one pair of sites.
+  site = each(0..8)
+  rival = each(0..8)
+  if site == rival { return }
+  rest = first_sites(8).filter(other => other != site and other != rival)
+  groups = [
+    Group { size: 3, ranking: rest + [Site(site), Site(rival)] },
+    Group { size: 4, ranking: rest + [Site(site), Site(rival)] },
+  ]
+  against = rest + [Site(rival), Site(site)]
+  expect Swarm.of(8, groups + [Group { size: 7, ranking: against }]) is none
+  expect Swarm.of(8, groups + [Group { size: 5, ranking: against }]) is not none
 }
 
 test "a ranking has to list each site once" {
