@@ -1,6 +1,6 @@
 import ./bracket { champion }
-import ./invent { GroupCount }
 import ./notation { written }
+import ./sizes { GroupCount }
 
 fn class_of(size: Size, first: Recipe) -> List<Pupil> {
   deal(List.filled_by(size, at => "Pupil {at + 1}"), first)

@@ -2,17 +2,12 @@
 import random
 import ./bracket { brackets_won_by, champion_of, distinct_brackets, seating_all_the_sites }
 import ./puzzle { Puzzle }
-import ./swarm { Group, GroupSize, Site, SiteCount, Swarm, first_sites }
+import ./sizes { GroupCount, group_sizes }
+import ./swarm { Group, Site, SiteCount, Swarm, first_sites }
 import ./swarm { bees_preferring, bees_ranking_first, has_each_site_once, leads_alone }
-
-// It takes three groups for votes to go round in a circle, and seven ballots fill the page.
-pub type GroupCount = Int where 3 <= it <= 7
 
 // The same recipe always gives the same puzzle.
 pub data Recipe { seed: Int, site_count: SiteCount, group_count: GroupCount }
-
-// Small enough to add up in one's head.
-const group_sizes: List<GroupSize> = [3, 4, 5, 6, 7, 8, 9, 10, 11, 12, 13, 14, 15]
 
 // Each group has 3 to 15 bees, and no two have the same size or the same ranking.
 pub spec fn are_small_and_varied(groups: [Group]) -> Bool {

@@ -3,11 +3,12 @@ import cli
 import io
 import ./booklet
 import ./deal { bracket_count, deal }
-import ./invent { GroupCount, Recipe, invent }
+import ./invent { Recipe, invent }
 import ./key { key }
 import ./marking { gradebook_line, marking_page }
 import ./roster
 import ./sheet { sheet }
+import ./sizes { GroupCount }
 import ./swarm { SiteCount }
 
 // Makes a voting puzzle, and saves its sheet and its key as SVG.
