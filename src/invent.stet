@@ -2,12 +2,23 @@
 import random
 import ./bracket { brackets_won_by, champion_of, distinct_brackets, seating_all_the_sites }
 import ./puzzle { Puzzle }
-import ./sizes { GroupCount, group_sizes }
-import ./swarm { Group, Site, SiteCount, Swarm, first_sites }
+import ./sizes { GroupCount, fewest_bees, group_sizes, most_bees, sharings }
+import ./swarm { Group, GroupSize, Site, SiteCount, Swarm, first_sites }
 import ./swarm { bees_preferring, bees_ranking_first, has_each_site_once, leads_alone }
 
 // The same recipe always gives the same puzzle.
-pub data Recipe { seed: Int, site_count: SiteCount, group_count: GroupCount }
+pub data Recipe {
+  seed: Int,
+  site_count: SiteCount,
+  group_count: GroupCount,
+  bee_count: Int? = none,  // none leaves the total to chance
+} where bee_count is not some(bees) or fewest_bees(group_count) <= bees <= most_bees(group_count)
+
+// There are as many bees as were asked for, or else an odd number.
+pub spec fn has_right_total(groups: [Group], recipe: Recipe) -> Bool {
+  total = groups.sum(group => group.size)
+  if recipe.bee_count is some(bees) { total == bees } else { total % 2 == 1 }
+}
 
 // Each group has 3 to 15 bees, and no two have the same size or the same ranking.
 pub spec fn are_small_and_varied(groups: [Group]) -> Bool {
@@ -28,7 +39,7 @@ pub fn invent(recipe: Recipe) -> Puzzle {
   claim result.swarm.site_count == recipe.site_count
   claim result.swarm.groups.size == recipe.group_count
   claim are_small_and_varied(result.swarm.groups)
-  claim result.swarm.groups.sum(group => group.size) % 2 == 1
+  claim has_right_total(result.swarm.groups, recipe)
 
   // No site has fewer first choices than the outsider.
   claim every site in 0..recipe.site_count {
@@ -46,8 +57,21 @@ pub fn invent(recipe: Recipe) -> Puzzle {
 
   var rng = random.new(recipe.seed)
   brackets = distinct_brackets(first_sites(recipe.site_count))
+  choices = recipe.bee_count.map(bees => sharings(bees, recipe.group_count))
   loop {
-    swarm = draw_swarm(edit rng, recipe) else continue
+    // The sizes are drawn afresh each time, since some have no puzzle, as when one group outvotes
+    // all the rest.
+    sizes = if choices is some(listed) {
+      draw_sharing(edit rng, listed)
+    } else {
+      rng.sample(group_sizes, recipe.group_count)
+    }
+
+    swarm = draw_swarm(edit rng, recipe.site_count, sizes) else continue
+
+    // Even totals have always been passed over here, so the old numbers keep their puzzles.
+    if recipe.bee_count is none and swarm.bee_count() % 2 == 0 { continue }
+
     favorite = swarm.favorite() else continue
     for outsider in swarm.sites() {
       if not is_long_shot(swarm, outsider, favorite) { continue }
@@ -66,25 +90,24 @@ pub fn invent(recipe: Recipe) -> Puzzle {
   }
 }
 
-// Returns none if two groups would have the same ranking, or if there's an even number of bees.
-fn draw_swarm(edit rng: random.Rng, recipe: Recipe) -> Swarm? {
-  claim if result is some(swarm) {
-    swarm.site_count == recipe.site_count
-      and swarm.groups.size == recipe.group_count
-      and are_small_and_varied(swarm.groups)
-      and swarm.groups.sum(group => group.size) % 2 == 1
-  }
+// This avoids `rng.choice`, which isn't promised to repeat its results in later releases of Stet.
+fn draw_sharing(edit rng: random.Rng, listed: [List<GroupSize>]) -> List<GroupSize> {
+  var sizes = copy listed[rng.below(listed.size)]
+  rng.shuffle(edit sizes)
+  sizes
+}
 
+// Returns none if two groups would have the same ranking, or if a vote would be tied.
+fn draw_swarm(edit rng: random.Rng, site_count: SiteCount, sizes: [GroupSize]) -> Swarm? {
   var groups = List<Group>()
-  for size in rng.sample(group_sizes, recipe.group_count) {
-    var ranking = first_sites(recipe.site_count)
+  for size in sizes {
+    var ranking = first_sites(site_count)
     rng.shuffle(edit ranking)
     if groups.any(group => group.ranking == ranking) { return none }
     groups.push(Group { size, ranking })
   }
 
-  if groups.sum(group => Int(group.size)) % 2 == 0 { return none }
-  Swarm.of(recipe.site_count, groups)
+  Swarm.of(site_count, groups)
 }
 
 // The spec only asks that the outsider isn't the favorite, but its win is more of a surprise if no

@@ -9,6 +9,12 @@ fn expect_good_puzzle(recipe: Recipe) {
   expect Set.of(swarm.groups.map(group => group.size)).size == recipe.group_count
   expect swarm.groups.all(group => 3 <= group.size <= 15)
 
+  total = swarm.groups.sum(group => Int(group.size))
+  if recipe.bee_count is some(bees) { expect total == bees } else { expect total % 2 == 1 }
+  for site in swarm.sites() {
+    expect swarm.sites().all(rival => 2 * swarm.votes(site, rival) != total)
+  }
+
   favorite = swarm.favorite() else panic("no site leads alone")
   expect swarm.beats(favorite, outsider)
   expect swarm.first_choices(outsider) == swarm.sites().map(site => swarm.first_choices(site)).min()
@@ -23,6 +29,33 @@ test "any seed gives a puzzle" (seed: Int, group_count: GroupCount) {
   expect_good_puzzle(Recipe { seed, site_count: 6, group_count })
 }
 
+test "the fewest and the most bees make a puzzle of every size" {
+  group_count: GroupCount = each(3..=7)
+  bee_count = each(fewest_bees(group_count), most_bees(group_count))
+  expect_good_puzzle(Recipe { seed: 1, site_count: each(4..=8), group_count, bee_count })
+}
+
+test "any seed gives a puzzle with any total in the range" (
+  seed: Int,
+  group_count: GroupCount,
+  extra: u8,
+) {
+  fewest = fewest_bees(group_count)
+  bee_count = fewest + extra % (most_bees(group_count) - fewest + 1)
+  expect_good_puzzle(Recipe { seed, site_count: 5, group_count, bee_count })
+}
+
+test "a total is shared in each way that has a puzzle, and the sizes come in any order" {
+  drawn = List.filled_by(200, seed => {
+    puzzle = invent(Recipe { seed, site_count: 4, group_count: 3, bee_count: 15 })
+    puzzle.swarm.groups.map(group => group.size)
+  })
+
+  // With 3, 4 and 8, the largest group would win every vote.
+  expect Set.of(drawn.map(sizes => sizes.sorted())).keys().sorted() == [[3, 5, 7], [4, 5, 6]]
+  expect Set.of(drawn).size == 12
+}
+
 test "a seed repeats its puzzle, and other seeds give others" {
   recipe = Recipe { seed: 0, site_count: 6, group_count: 5 }
   expect invent(recipe).swarm.groups == invent(recipe).swarm.groups
@@ -34,7 +67,14 @@ test "a seed repeats its puzzle, and other seeds give others" {
 
 // Writes the outsider, and then each group's size and ranking, with an initial for each site.
 fn summary(seed: Int, site_count: SiteCount, group_count: GroupCount) -> Text {
-  puzzle = invent(Recipe { seed, site_count, group_count })
+  summary_of(invent(Recipe { seed, site_count, group_count }))
+}
+
+fn summary_with_bees(seed: Int, site_count: SiteCount, group_count: GroupCount, bees: Int) -> Text {
+  summary_of(invent(Recipe { seed, site_count, group_count, bee_count: bees }))
+}
+
+fn summary_of(puzzle: Puzzle) -> Text {
   ballots = puzzle.swarm.groups.map(group => "{group.size}{initials(group.ranking)}")
   "{initials([puzzle.outsider])}: {ballots.join(" ")}"
 }
@@ -74,4 +114,18 @@ test summary {
   999999, 6, 5              => "E: 8DAEFBC 6ADFBEC 4CABDFE 13BDEFCA 10FCBAED"
   4294967296, 6, 5          => "D: 6CEFBAD 14ADBCFE 8BFCAED 10CEADBF 3ECADFB"
   9223372036854775807, 6, 5 => "C: 6AFDCBE 5BECAFD 11FCDABE 14DEACFB 7AEDBCF"
+}
+
+// Sheets made with --bees need their keys too, so leave this table as it is.
+test summary_with_bees {
+  7, 6, 5, 27                   => "E: 9ACDBFE 4BFCAED 6BEADFC 3FDBAEC 5FECBDA"
+  2, 5, 5, 25                   => "D: 6CBDEA 7ACDEB 5EDBAC 4ABCED 3CEADB"
+  7, 8, 3, 13                   => "E: 4GABHCDEF 3BEDFGHCA 6CDHEABFG"
+  1, 4, 6, 75                   => "A: 15BADC 13CADB 10ABCD 14CBAD 12DCAB 11DACB"
+  0, 4, 3, 12                   => "A: 5DABC 3CABD 4BDAC"
+  1, 8, 4, 18                   => "D: 6GFEBHADC 3FEADHBCG 4HEADBGFC 5FCDBEHGA"
+  1, 7, 4, 54                   => "F: 12DFGABEC 15ACEBFDG 14CBDFGAE 13GAFDCEB"
+  1, 6, 5, 30                   => "A: 6FCEADB 8CAEBFD 5DEBCAF 7FBADCE 4BFDAEC"
+  1, 8, 7, 84                   => "C: 12EHCBFADG 11DBGCAHFE 14DHFGCAEB 9EBCHADGF 13GHFADEBC 10AFBCGEHD 15EBGCHADF"
+  9223372036854775807, 6, 7, 62 => "A: 15CDAEFB 7DECFBA 9EDAFCB 11BAECDF 4CFDAEB 6FBECDA 10FCDBAE"
 }
