@@ -14,6 +14,17 @@ pub data Recipe {
   bee_count: Int? = none,  // none leaves the total to chance
 } where bee_count is not some(bees) or fewest_bees(group_count) <= bees <= most_bees(group_count)
 
+// These two give all of a recipe but its number, for a file's name and for a page's foot.
+pub fn Recipe.size_code(self) -> Text {
+  bees = if @bee_count is some(count) { "x{count}" } else { "" }
+  "{@site_count}x{@group_count}{bees}"
+}
+
+pub fn Recipe.size_in_words(self) -> Text {
+  bees = if @bee_count is some(count) { " · {count} bees" } else { "" }
+  "{@site_count} sites · {@group_count} groups{bees}"
+}
+
 // There are as many bees as were asked for, or else an odd number.
 pub spec fn has_right_total(groups: [Group], recipe: Recipe) -> Bool {
   total = groups.sum(group => group.size)

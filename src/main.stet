@@ -8,7 +8,7 @@ import ./key { key }
 import ./marking { gradebook_line, marking_page }
 import ./roster
 import ./sheet { sheet }
-import ./sizes { GroupCount }
+import ./sizes { GroupCount, fewest_bees, most_bees }
 import ./swarm { SiteCount }
 
 // Makes a voting puzzle, and saves its sheet and its key as SVG.
@@ -16,13 +16,34 @@ data Options {
   seed: Seed?,             // the puzzle's number, to make it again (default: a random one)
   sites: SiteCount = 6,    // how many nest sites
   groups: GroupCount = 5,  // how many groups of scouts
+  bees: Text?,             // how many bees in all, such as 25 to 65 with 5 groups (default: any)
   out: cli.File?,          // the folder to save in (default: this one)
   class: cli.File?,        // a list of names, one to a line, to make a puzzle for each
 }
 
-Options is cli.Cli { out as "-o --out FOLDER", class as "--class FILE" }
+Options is cli.Cli {
+  bees as "--bees N", out as "-o --out FOLDER", class as "--class FILE"
+}
 
 type Seed = Int where it >= 0
+
+// The option is read as text, so that even a number too large for an Int is told the range.
+fn read_bee_count(text: Str, group_count: GroupCount) -> Int {
+  fewest = fewest_bees(group_count)
+  most = most_bees(group_count)
+  if text.to_int() is some(count) and fewest <= count <= most { return count }
+  fail cli.invalid(
+    "rig-the-vote",
+    "--bees has to be a whole number from {fewest} to {most} with {group_count} groups",
+  )
+}
+
+fn read_recipe(options: Options) -> Recipe {
+  seed = options.seed else Random.below(1_000_000)
+  recipe = Recipe { seed, site_count: options.sites, group_count: options.groups }
+  text = options.bees else return recipe
+  Recipe { ..recipe, bee_count: read_bee_count(text, options.groups) }
+}
 
 fn save_puzzle(recipe: Recipe, folder: Path) {
   // Nothing is removed, so the sheet stays if the key can't be saved.
@@ -35,7 +56,7 @@ fn save_puzzle(recipe: Recipe, folder: Path) {
   io.make_folders(folder)
 
   // The name holds the whole recipe, so one puzzle's page never replaces another's.
-  stem = "bees-{recipe.seed}-{recipe.site_count}x{recipe.group_count}"
+  stem = "bees-{recipe.seed}-{recipe.size_code()}"
   sheet_path: Path = "{folder}/{stem}-sheet.svg"
   key_path: Path = "{folder}/{stem}-key.svg"
   io.save(sheet_path, sheet(puzzle.swarm, puzzle.outsider).to_svg(recipe))
@@ -54,7 +75,7 @@ fn save_class_set(names: [Text], first: Recipe, folder: Path) {
   pupils = deal(names, first)
   io.make_folders(folder)
 
-  stem = "class-{first.seed}-{first.site_count}x{first.group_count}"
+  stem = "class-{first.seed}-{first.size_code()}"
   sheets_path: Path = "{folder}/{stem}-sheets.html"
   keys_path: Path = "{folder}/{stem}-keys.html"
   marking_path: Path = "{folder}/{stem}-marking.svg"
@@ -83,8 +104,7 @@ fn make_class_set(list: Path, first: Recipe, folder: Path) {
 
 fn main() -> u8 {
   options = cli.read<Options>("rig-the-vote") catch e { return cli.report(e) }
-  seed = options.seed else Random.below(1_000_000)
-  recipe = Recipe { seed, site_count: options.sites, group_count: options.groups }
+  recipe = read_recipe(options) catch e { return cli.report(e) }
   folder: Path = options.out?.path() else "."
   if options.class is some(list) {
     make_class_set(list.path(), recipe, folder) catch e {

@@ -49,9 +49,7 @@ pub fn marking_page(pupils: [Pupil], first: Recipe) -> Text {
     ],
   }
 
-  marking.to_svg_with_foot(
-    "Class set · seed {first.seed} · {first.site_count} sites · {first.group_count} groups"
-  )
+  marking.to_svg_with_foot("Class set · seed {first.seed} · {first.size_in_words()}")
 }
 
 fn figure(rows: [Row]) -> Figure {

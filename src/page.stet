@@ -39,9 +39,7 @@ pub fn Page.with_name(self, recipe: Recipe, name: Str) -> Html {
   @framed(-name_strip_height, Html.join([@contents(label(recipe)), name_line]))
 }
 
-fn label(recipe: Recipe) -> Text {
-  "Puzzle {recipe.seed} · {recipe.site_count} sites · {recipe.group_count} groups"
-}
+fn label(recipe: Recipe) -> Text { "Puzzle {recipe.seed} · {recipe.size_in_words()}" }
 
 // Shows the drawing from the height `top` down to the foot of the page.
 fn Page.framed(self, top: Int, drawing: Html) -> Html {
