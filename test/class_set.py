@@ -11,15 +11,14 @@ import xml.etree.ElementTree as ElementTree
 from pathlib import Path
 from typing import NamedTuple
 
-from solve import SVG, Sheet, parts
+from solve import SVG, Sheet, options_for, parts, size_in_words
 
 BRACKETS = {4: 3, 5: 30, 6: 90, 7: 315, 8: 315}
 NAMES = ["Zoë O'Neil", 'Sam & <Jo> "&amp;"', "</svg><!--", *(f"Pupil {n}" for n in range(4, 41))]
 
 
-def run(seed, site_count, group_count, *more):
-    options = ["--seed", str(seed), "--sites", str(site_count), "--groups", str(group_count), *more]
-    command = [os.environ["PROGRAM"], *options]
+def run(seed, size, *more):
+    command = [os.environ["PROGRAM"], *options_for(seed, *size), *more]
     return subprocess.run(command, capture_output=True, encoding="utf-8", timeout=120, check=True)
 
 
@@ -45,7 +44,7 @@ class Puzzle(NamedTuple):
 
 
 def alone(number, size):
-    pages = [ElementTree.parse(path).getroot() for path in run(number, *size).stdout.splitlines()]
+    pages = [ElementTree.parse(path).getroot() for path in run(number, size).stdout.splitlines()]
     sheet = Sheet(pages[0])
     seatings = itertools.permutations(sheet.sites)
     seating = next(seating for seating in seatings if sheet.play(seating)[1] == sheet.outsider)
@@ -83,11 +82,12 @@ def check(count, seed, *size):
     print(count, seed, *size)
     names, brackets = NAMES[:count], BRACKETS[size[0]]
     Path("list.txt").write_text("\n".join(names), encoding="utf-8")
-    outcome = run(seed, *size, "--class", "list.txt")
+    outcome = run(seed, size, "--class", "list.txt")
     *lines, sheets, keys, marking = outcome.stdout.splitlines()
     assert ("repeat" in outcome.stderr) == (count > brackets)
 
     dealt = deal(count, seed, size)
+    assert all(puzzle.sheet.bees == bees for puzzle in dealt for bees in size[2:])
     rows = [[name, str(p.number), p.sheet.outsider, p.answer] for name, p in zip(names, dealt)]
     assert [line.split("\t") for line in lines] == rows
     check_booklet(sheets, names, [puzzle.pages[0] for puzzle in dealt])
@@ -98,7 +98,7 @@ def check(count, seed, *size):
     headings = ["Name", "Puzzle", "Named site", "Answer"]
     assert [[cell.text for cell in row] for row in table] == [headings, *rows]
     assert len({tuple(cell.get("x") for cell in row) for row in table}) == 1
-    foot = f"Class set · seed {seed} · {size[0]} sites · {size[1]} groups"
+    foot = f"Class set · seed {seed} · {size_in_words(*size)}"
     assert page.find(SVG + "text").text == foot
 
     for (my_place, mine), (their_place, theirs) in itertools.permutations(enumerate(dealt), 2):
@@ -112,3 +112,9 @@ check(40, 34, 5, 4)
 check(40, 100, 6, 6)
 check(8, 5, 7, 3)
 check(40, 2**63 - 20, 8, 7)
+
+# The last number is --bees. These have more, as many and fewer pupils than bees.
+check(40, 1, 4, 3, 12)
+check(34, 34, 5, 4, 18)
+check(28, 7, 6, 5, 28)
+check(3, 2**63 - 2, 8, 7, 84)

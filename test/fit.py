@@ -143,4 +143,9 @@ for recipe in itertools.product([0, 1, 1002, 2**63 - 1], range(4, 9), range(3, 8
 for recipe in itertools.product([0, 2**63 - 20], range(4, 9), [7]):
     measure(recipe, class_pages(*recipe))
 
+# The most bees give the longest numbers, and lengthen each foot.
+for site_count in range(4, 9):
+    recipe = (2**63 - 1, site_count, 7, "--bees", "84")
+    measure(recipe, pages(*recipe) + class_pages(*recipe))
+
 assert not problems, "".join(f"\n{recipe}: {problem}" for problem, recipe in problems.items())

@@ -297,14 +297,24 @@ def looks(chip):
     return chip.find(SVG + "rect").get("fill"), ElementTree.tostring(chip.find(SVG + "g")[0])
 
 
-def check(seed, site_count, group_count):
-    """Makes a puzzle, checks both of its pages and returns its sheet."""
+def options_for(seed, site_count, group_count, bees=None):
     options = ["--seed", str(seed), "--sites", str(site_count), "--groups", str(group_count)]
+    return options + (["--bees", str(bees)] if bees else [])
+
+
+def size_in_words(site_count, group_count, bees=None):
+    return f"{site_count} sites · {group_count} groups" + (f" · {bees} bees" if bees else "")
+
+
+def check(seed, site_count, group_count, bees=None):
+    """Makes a puzzle, checks both of its pages and returns its sheet."""
+    options = options_for(seed, site_count, group_count, bees)
     print(*options)
     paths = subprocess.check_output([os.environ["PROGRAM"], *options], text=True, timeout=60)
     page, key = (ElementTree.parse(path).getroot() for path in paths.splitlines())
     sheet = Sheet(page)
     assert (len(sheet.sites), len(sheet.ballots)) == (site_count, group_count)
+    assert sheet.bees == bees if bees else sheet.bees % 2 == 1
 
     # The spec's promises.
     assert all(votes != sheet.tally[b, a] for (a, b), votes in sheet.tally.items())
@@ -328,7 +338,7 @@ def check(seed, site_count, group_count):
     proofread_key(sheet, key, sum(map(len, won.values())))
     for printed in page, key:
         footer = [text.text for text in printed.findall(SVG + "text")]
-        assert footer == [f"Puzzle {seed} · {site_count} sites · {group_count} groups"]
+        assert footer == [f"Puzzle {seed} · {size_in_words(site_count, group_count, bees)}"]
 
     # Someone who goes by the colors or the pictures reads the same sites.
     chips = {(words(chip)[0][0], *looks(chip)) for chip in parts(page, "site") + parts(key, "site")}
