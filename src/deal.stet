@@ -3,7 +3,7 @@ import ./bracket {
   champion_of, differs_only_by_swaps, distinct_brackets, has_each_bracket_once, is_same_bracket,
 }
 import ./contests { same_contests_is_same_bracket }
-import ./invent { Recipe, invent }
+import ./invent { Recipe, has_right_total, invent }
 import ./puzzle { Puzzle }
 import ./swarm { Site, SiteCount, first_sites, has_each_site_once }
 
@@ -25,7 +25,9 @@ pub fn bracket_count(site_count: SiteCount) -> Size {
 pub spec fn has_size_of(pupil: Pupil, recipe: Recipe) -> Bool {
   pupil.recipe.site_count == recipe.site_count
     and pupil.recipe.group_count == recipe.group_count
+    and pupil.recipe.bee_count == recipe.bee_count
     and pupil.puzzle.swarm.site_count == recipe.site_count
+    and has_right_total(pupil.puzzle.swarm.groups, recipe)
 }
 
 // Pupils who are fewer than `places` apart have different answers, apart from swaps.
@@ -73,6 +75,7 @@ pub fn deal(names: [Text], first: Recipe) -> List<Pupil> {
   for at, name in names {
     invariant pupils.size == at and (at > 0 or recipe == first)
     invariant recipe.site_count == first.site_count and recipe.group_count == first.group_count
+    invariant recipe.bee_count == first.bee_count
     invariant every done in 0..at {
       pupils[done].name == names[done] and has_size_of(pupils[done], first)
     }

@@ -2,7 +2,7 @@
 import random
 import ./bracket { brackets_won_by, champion_of, distinct_brackets, seating_all_the_sites }
 import ./puzzle { Puzzle }
-import ./sizes { GroupCount, fewest_bees, group_sizes, most_bees, sharings }
+import ./sizes { GroupCount, are_allowed_sizes, fewest_bees, group_sizes, most_bees, sharings }
 import ./swarm { Group, GroupSize, Site, SiteCount, Swarm, first_sites }
 import ./swarm { bees_preferring, bees_ranking_first, has_each_site_once, leads_alone }
 
@@ -103,6 +103,8 @@ pub fn invent(recipe: Recipe) -> Puzzle {
 
 // This avoids `rng.choice`, which isn't promised to repeat its results in later releases of Stet.
 fn draw_sharing(edit rng: random.Rng, listed: [List<GroupSize>]) -> List<GroupSize> {
+  claim any sharing in listed { is_permutation(result, sharing) }
+
   var sizes = copy listed[rng.below(listed.size)]
   rng.shuffle(edit sizes)
   sizes
@@ -110,6 +112,14 @@ fn draw_sharing(edit rng: random.Rng, listed: [List<GroupSize>]) -> List<GroupSi
 
 // Returns none if two groups would have the same ranking, or if a vote would be tied.
 fn draw_swarm(edit rng: random.Rng, site_count: SiteCount, sizes: [GroupSize]) -> Swarm? {
+  proved require are_allowed_sizes(sizes, sizes.size)
+  claim if result is some(swarm) {
+    swarm.site_count == site_count
+      and swarm.groups.size == sizes.size
+      and swarm.groups.sum(group => group.size) == sizes.sum()
+      and are_small_and_varied(swarm.groups)
+  }
+
   var groups = List<Group>()
   for size in sizes {
     var ranking = first_sites(site_count)

@@ -16,13 +16,31 @@ pub fn most_bees(group_count: GroupCount) -> Int {
   group_sizes.last_items(group_count).sum(size => Int(size))
 }
 
+// There's a size for each group, from 3 to 15, and no two are the same.
+pub spec fn are_allowed_sizes(sizes: [GroupSize], group_count: Int) -> Bool {
+  sizes.size == group_count and every i in 0..sizes.size {
+    3 <= sizes[i] <= 15 and every j in 0..i { sizes[j] != sizes[i] }
+  }
+}
+
 // Returns each way to share the bees among groups of different sizes, smallest group first. Puzzles
 // pick from this list by position, so its order can never change.
 pub fn sharings(bee_count: Int, group_count: GroupCount) -> List<List<GroupSize>> {
+  claim every sizes in result {
+    are_allowed_sizes(sizes, group_count) and sizes.sum() == bee_count
+  }
+
   sharings_from(group_sizes, bee_count, group_count)
 }
 
 fn sharings_from(allowed: [GroupSize], bee_count: Int, group_count: Size) -> List<List<GroupSize>> {
+  proved require are_allowed_sizes(allowed, allowed.size)
+  claim every sizes in result {
+    are_allowed_sizes(sizes, group_count)
+      and sizes.sum() == bee_count
+      and every size in sizes { allowed.has(size) }
+  }
+
   if group_count == 0 {
     return if bee_count == 0 { [[]] } else { [] }
   }
