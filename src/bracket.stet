@@ -48,6 +48,8 @@ pub proof fn swaps_keep_the_champion(swarm: Swarm, a: [Site], b: [Site]) {
   } else {
     swaps_keep_the_champion(swarm, a[..middle], b[middle..])
     swaps_keep_the_champion(swarm, a[middle..], b[..middle])
+
+    // The final isn't tied, so it has the same winner from either side.
     left = champion_of(swarm.groups, a[..middle])
     right = champion_of(swarm.groups, a[middle..])
     if left != right { no_vote_is_tied(swarm, left, right) }

@@ -80,6 +80,7 @@ pub fn deal(names: [Text], first: Recipe) -> List<Pupil> {
       pupils[done].name == names[done] and has_size_of(pupils[done], first)
     }
 
+    // Each new pupil only has to differ from the last `reach` pupils to keep this true.
     invariant answers_differ_within(pupils, reach + 1)
 
     pupil = with_new_answer(name, recipe, pupils.last_items(reach))
@@ -111,6 +112,7 @@ fn with_new_answer(name: Str, start: Recipe, neighbors: [Pupil]) -> Pupil {
 
   var pupil = Pupil(name, start)
   while neighbors.any(other => differs_only_by_swaps(pupil.puzzle.answer, other.puzzle.answer)) {
+    // Only the number changes, and only if there's a neighbor to clash with.
     invariant pupil.name == name and has_size_of(pupil, start)
     invariant not neighbors.is_empty() or pupil.recipe == start
 

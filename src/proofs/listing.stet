@@ -71,8 +71,6 @@ proof fn with_or_without_the_first(
       }
 
       prove times_chosen(with_first, chosen) == 1
-    } else {
-      prove times_chosen(with_first, chosen) == 0
     }
   }
 }
