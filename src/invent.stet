@@ -78,11 +78,12 @@ pub fn invent(recipe: Recipe) -> Puzzle {
       rng.sample(group_sizes, recipe.group_count)
     }
 
-    swarm = draw_swarm(edit rng, recipe.site_count, sizes) else continue
+    groups = draw_groups(edit rng, recipe.site_count, sizes) else continue
 
-    // Even totals have always been passed over here, so the old numbers keep their puzzles.
-    if recipe.bee_count is none and swarm.bee_count() % 2 == 0 { continue }
+    // An even total has to be passed over only now, or the old numbers would get other puzzles.
+    if recipe.bee_count is none and sizes.sum(size => Int(size)) % 2 == 0 { continue }
 
+    swarm = Swarm.of(recipe.site_count, groups) else continue
     favorite = swarm.favorite() else continue
     for outsider in swarm.sites() {
       if not is_long_shot(swarm, outsider, favorite) { continue }
@@ -110,14 +111,13 @@ fn draw_sharing(edit rng: random.Rng, listed: [List<GroupSize>]) -> List<GroupSi
   sizes
 }
 
-// Returns none if two groups would have the same ranking, or if a vote would be tied.
-fn draw_swarm(edit rng: random.Rng, site_count: SiteCount, sizes: [GroupSize]) -> Swarm? {
+// Returns none if two groups would have the same ranking.
+fn draw_groups(edit rng: random.Rng, site_count: SiteCount, sizes: [GroupSize]) -> List<Group>? {
   proved require are_allowed_sizes(sizes, sizes.size)
-  claim if result is some(swarm) {
-    swarm.site_count == site_count
-      and swarm.groups.size == sizes.size
-      and swarm.groups.sum(group => group.size) == sizes.sum()
-      and are_small_and_varied(swarm.groups)
+  claim if result is some(drawn) {
+    drawn.size == sizes.size
+      and drawn.sum(group => group.size) == sizes.sum()
+      and are_small_and_varied(drawn)
   }
 
   var groups = List<Group>()
@@ -128,7 +128,7 @@ fn draw_swarm(edit rng: random.Rng, site_count: SiteCount, sizes: [GroupSize]) -
     groups.push(Group { size, ranking })
   }
 
-  Swarm.of(site_count, groups)
+  groups
 }
 
 // The spec only asks that the outsider isn't the favorite, but its win is more of a surprise if no

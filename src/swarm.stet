@@ -78,7 +78,21 @@ pub fn Swarm.of(site_count: SiteCount, groups: [Group]) -> Swarm? {
 }
 
 fn has_tie(groups: [Group], site_count: SiteCount) -> Bool {
+  proved require every group in groups { has_each_site_once(group.ranking, site_count) }
   claim result == not has_no_ties(groups, site_count)
+
+  // An odd number of bees can't split evenly, so there's no need to count.
+  if groups.sum(group => Int(group.size)) % 2 == 1 {
+    prove every site in 0..site_count {
+      every rival in 0..site {
+        bees_preferring(groups, site, rival) != bees_preferring(groups, rival, site)
+      }
+    } by {
+      each_bee_votes_once(groups, site_count, site, rival)
+    }
+
+    return false
+  }
 
   any site in 0..site_count {
     any rival in 0..site {
@@ -138,6 +152,13 @@ pub fn Swarm.favorite(self) -> Site? {
   @sites().first_where(site => {
     @sites().all(rival => rival == site or @first_choices(rival) < @first_choices(site))
   })
+}
+
+proof fn each_bee_votes_once(groups: [Group], site_count: SiteCount, site: Site, rival: Site) {
+  require every group in groups { has_each_site_once(group.ranking, site_count) }
+  require site < site_count, rival < site_count, site != rival
+  claim bees_preferring(groups, site, rival) + bees_preferring(groups, rival, site)
+    == groups.sum(group => group.size)
 }
 
 // In every pairing each bee votes exactly once, and the vote isn't tied.
