@@ -392,3 +392,43 @@ test "without --bees, a class set is as it was" with scenarios {
       """
   })
 }
+
+// Keeping a saved set safe
+
+const advice = "Delete the old set, or choose another folder or seed."
+
+fn expect_refusal(outcome: CommandResult, file: Str) {
+  expect outcome.exit_code == 1 and outcome.stdout == ""
+  expect outcome.stderr.contains(file) and outcome.stderr.contains(advice)
+}
+
+test "a set can grow, but a list that drops or moves a pupil is refused" with scenarios {
+  files = ["class-7-6x5-sheets.html", "class-7-6x5-keys.html", "class-7-6x5-marking.svg"]
+  three = """
+    Ada\t7\tChimney\t(((A F) C) ((B E) D))
+    Ben\t8\tAttic\t(((C F) A) ((D E) B))
+    Cy\t9\tDovecote\t(((A B) E) ((C F) D))
+
+    """
+  dev = "Dev\t10\tElm\t(((A F) E) ((B C) D))\n"
+  paths = files.map(name => "./{name}\n").join("")
+  with_tool(() => {
+    expect run_class("Ada\nBen\nCy\n", "--seed 7") == CommandResult { stdout: three + paths }
+    handed_out = files.map(name => saved(name))
+    expect_refusal(run_class("Ada\nCy\n", "--seed 7"), files[0])
+    expect files.map(name => saved(name)) == handed_out
+
+    expect run_class("Ada\nBen\nCy\nDev\n", "--seed 7")
+      == CommandResult { stdout: three + dev + paths }
+    expect_refusal(run_class("Ada\nBen\nCy\n", "--seed 7"), files[0])
+  })
+}
+
+test "my own notes aren't replaced by the keys that have their name" with scenarios {
+  with_tool(() => {
+    write_file("class-7-6x5-keys.html", "My own notes\n")
+    expect_refusal(run_class("Ada\n", "--seed 7"), "class-7-6x5-keys.html")
+    expect saved("class-7-6x5-keys.html") == "My own notes\n"
+    for name in ["sheets.html", "marking.svg"] { expect read_file("class-7-6x5-{name}") is none }
+  })
+}
