@@ -1,5 +1,6 @@
 // These tests run the real main on a simulated machine.
-import server/scenarios { CommandResult, main_host, read_file, run_command, write_file }
+import server/scenarios { CommandResult, main_host, read_file, read_file_bytes, run_command }
+import server/scenarios { write_file }
 import ./printed { texts, texts_of }
 
 fn with_tool(scene: fn()) {
@@ -431,4 +432,93 @@ test "my own notes aren't replaced by the keys that have their name" with scenar
     expect saved("class-7-6x5-keys.html") == "My own notes\n"
     for name in ["sheets.html", "marking.svg"] { expect read_file("class-7-6x5-{name}") is none }
   })
+}
+
+// One name begins another, and two have characters that aren't saved as they're typed.
+table Child | typed: Str {
+  ada       | "Ada"
+  ada_lee   | "Ada Lee"
+  sam       | "Sam & <Jo> \"&amp;\" O'Neil"
+  zoe       | "Zoë\u{ffff}"
+}
+
+type FileAt = Int where 0 <= it < 3
+type Step = make(List<Child>) | add(Child) | repeat | delete(FileAt)
+type Steps = List<Step> where it.size <= 8
+
+fn class_folder() -> List<List<u8>?> { class_files.map(name => read_file_bytes(name)) }
+
+test "a set is saved just if its list begins with each file's pupils" (steps: Steps)
+    with scenarios {
+  with_tool(() => {
+    var list: List<Text> = ["Ada"], pupils_by_file = List.filled(3, List<Text>())
+    for at, step in [Step.repeat] + steps {
+      match step {
+        :make(children) => if not children.is_empty() {
+          list = Set.of(children.map(child => "{child.typed}")).keys()
+        }
+        :add(child) => _ = list.push_unique(child.typed)
+        :repeat => {}
+        :delete(file) => {
+          if not pupils_by_file[file].is_empty() { scenarios.remove_file(class_files[file]) }
+          pupils_by_file[file] = []
+          continue
+        }
+      }
+
+      before = class_folder()
+      outcome = run_class(list.join("\n"), small_puzzle)
+      if pupils_by_file.find_where(pupils => list.first_items(pupils.size) != pupils)
+          is some(file) {
+        expect_refusal(outcome, class_files[file])
+        expect class_folder() == before
+      } else {
+        expect outcome.exit_code == 0
+        expect run_class(list.join("\n"), "{small_puzzle} --out fresh{at}").exit_code == 0
+        for name in class_files { expect saved(name) == saved("fresh{at}/{name}") }
+        pupils_by_file = List.filled(3, list)
+      }
+    }
+  })
+}
+
+type Intruder =
+  | empty
+  | not_text
+  | cut_short
+  | added_to
+  | another_kind
+  | another_seed
+  | another_size
+  | single_puzzle
+  | folder
+
+test "anything else that has a file's name is left alone, and nothing is saved" with scenarios {
+  (file, intruder) = (each(0..3), each(Intruder.all))
+  name = class_files[file]
+  with_tool(() => {
+    made = run_class("Ada\nBen", "{small_puzzle} --out fresh").stdout.lines()[2..].map(saved)
+    match intruder {
+      :empty => write_file(name, "")
+      :not_text => write_file(name, [0xff, 0xfe])
+      :cut_short => write_file(name, made[file].cut_text("Ben").0)
+      :added_to => write_file(name, made[file] + "My own notes\n")
+      :another_kind => write_file(name, made[(file + 1) % 3].bytes)
+      :another_seed => write_file(name, file_for_ada("--seed 8 --sites 4 --groups 3", file))
+      :another_size => write_file(name, file_for_ada("--seed 7 --sites 4 --groups 4", file))
+      :single_puzzle => write_file(name, fresh_pages().1)
+      :folder => write_file("{name}/notes", "")
+    }
+
+    before = class_folder()
+    expect_refusal(run_class("Ada\nBen", small_puzzle), name)
+    expect class_folder() == before
+
+    // A bad list is still reported first.
+    expect run_class("Ada\nAda", small_puzzle).exit_code == 2
+  })
+}
+
+fn file_for_ada(options: Str, file: Int) -> Text {
+  saved(run_class("Ada", options).stdout.lines()[1 + file])
 }
