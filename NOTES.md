@@ -19,6 +19,7 @@ None.
    and the sheets' file holds no answer.
 10. Adding names to the end of the list changes nobody else's puzzle.
 11. With `--bees N`, the groups printed on each sheet add up to exactly N, whatever a list's length.
+12. No run removes a pupil from a saved set, or changes their puzzle there.
 
 ## Other rules
 - "Only one bracket" is about the shape that the sheet prints. Another shape may also let the named
@@ -49,8 +50,13 @@ None.
 - The first pupil gets the number `--seed`. Each later one gets the next number up whose answer is
   none of the previous B − 1 pupils' answers, apart from swaps. After the largest number comes 0.
 - With more than B pupils the set is still made, with a warning that answers repeat.
-- A class set's sheets, keys and marking page are saved in that order, replacing earlier ones. A
-  failed save exits 1 and leaves those already saved. Nothing is printed until all three are saved.
+- A set's file is only replaced if the new list begins with all of its pupils, in order. If any of the
+  three holds other pupils, or anything else has its name, the run exits 1 and saves nothing. It names
+  the first such file. A bad list is reported before that.
+- "Anything else" includes a folder, a link, an empty or cut-off file, and a file of another kind,
+  seed or size that was renamed. A file that can't be read also exits 1 and saves nothing.
+- A class set's sheets, keys and marking page are saved in that order. A failed save exits 1 and
+  leaves those already saved. Nothing is printed until all three are saved.
 - A pupil's name has a line to itself above the page's title. A name that might not fit, there or on
   the marking page, is printed smaller, and is never cut short.
 - An answer is written with initials, and each vote in parentheses. The side with more sites goes

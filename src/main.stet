@@ -1,12 +1,14 @@
 // Reads the options, invents a puzzle or a class set, and saves its pages.
 import cli
+import file_details
 import io
 import ./booklet
-import ./deal { bracket_count, deal }
+import ./deal { Pupil, bracket_count, deal }
 import ./invent { Recipe, invent }
 import ./key { key }
 import ./marking { gradebook_line, marking_page }
 import ./roster
+import ./saved_set { SetFile }
 import ./sheet { sheet }
 import ./sizes { GroupCount, fewest_bees, most_bees }
 import ./swarm { SiteCount }
@@ -64,9 +66,40 @@ fn save_puzzle(recipe: Recipe, folder: Path) {
   Console.print("{sheet_path}\n{key_path}")
 }
 
+// Something that a class set mustn't replace has the name of one of its files.
+data InTheWay { path: Text }
+
+InTheWay is Shown {
+  fn text(self) -> LogLine {
+    "{@path} holds other pupils, or isn't this set's file. Delete the old set, or choose another folder or seed."
+  }
+}
+
+fn check_replaceable(path: Path, file: SetFile, pupils: [Pupil]) {
+  // It only passes if the name is free, or what was read there may be replaced.
+  claim if succeeds {
+    file_details.metadata(path, false) returned none or any io.read(from, _) returned contents {
+      from == path and saved_set.may_replace(file, contents, pupils)
+    }
+  }
+
+  found = file_details.metadata(path, follow: false) else return
+  can_be_read = found.kind is :file and found.size < saved_set.too_many_bytes
+  if not (can_be_read and saved_set.may_replace(file, io.read(path), pupils)) {
+    fail InTheWay { path: path.display() }
+  }
+}
+
 fn save_class_set(names: [Text], first: Recipe, folder: Path) {
   // Nothing is removed, so a failed save leaves the files that were saved before it.
-  claim never uses files except [io.make_folders, io.save]
+  claim never uses files except [files.read, io.make_folders, io.save]
+
+  // No file is saved until it has passed its check, and so have the other two.
+  claim before io.save(path, _) {
+    check_replaceable(path, _, _) returned _
+      and check_replaceable.calls.size == 3
+      and check_replaceable never failed
+  }
 
   // It only reports success, or prints anything, once all three files are saved.
   claim if succeeds { io.save.calls.size == 3 and not (io.save failed _) }
@@ -79,6 +112,10 @@ fn save_class_set(names: [Text], first: Recipe, folder: Path) {
   sheets_path: Path = "{folder}/{stem}-sheets.html"
   keys_path: Path = "{folder}/{stem}-keys.html"
   marking_path: Path = "{folder}/{stem}-marking.svg"
+  check_replaceable(sheets_path, :sheets, pupils)
+  check_replaceable(keys_path, :keys, pupils)
+  check_replaceable(marking_path, :marking, pupils)
+
   io.save(sheets_path, booklet.sheets(pupils))
   io.save(keys_path, booklet.keys(pupils))
   io.save(marking_path, marking_page(pupils, first))
@@ -110,6 +147,7 @@ fn main() -> u8 {
     make_class_set(list.path(), recipe, folder) catch e {
       return match e {
         roster.Problem(problem) => io.report(2, "rig-the-vote: {list}: {problem}")
+        InTheWay(obstacle) => io.report(1, "rig-the-vote: {obstacle}")
         io.Error(error) => io.report(1, "rig-the-vote: {error}")
       }
     }

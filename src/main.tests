@@ -252,11 +252,11 @@ test "a class set with a random seed can be made again from its first number" wi
   })
 }
 
-test "making a class set again replaces its three files" with scenarios {
+test "making a class set again with another pupil replaces its three files" with scenarios {
   with_tool(() => {
     expect run_class("Ada\nBen", small_puzzle).exit_code == 0
-    expect run_class("Cleo", small_puzzle).exit_code == 0
-    expect run_class("Cleo", "{small_puzzle} --out fresh").exit_code == 0
+    expect run_class("Ada\nBen\nCleo", small_puzzle).exit_code == 0
+    expect run_class("Ada\nBen\nCleo", "{small_puzzle} --out fresh").exit_code == 0
     for name in class_files { expect saved(name) == saved("fresh/{name}") }
   })
 }
@@ -265,7 +265,10 @@ test "a class set's failed save prints nothing, and leaves the earlier files" wi
   blocked = each(0..3)
   with_tool(() => {
     expect run_class("Ada", "{small_puzzle} --out fresh").exit_code == 0
-    write_file("{class_files[blocked]}/in-the-way", "")
+
+    // There's just room for the list, and for the files before that one.
+    room = class_files[..blocked].sum(name => saved("fresh/{name}").size) + 100
+    main_host().edit_disk(disk => { disk.free_bytes = room })
 
     outcome = run_class("Ada", small_puzzle)
     expect outcome.exit_code == 1 and outcome.stdout == ""

@@ -1,0 +1,43 @@
+import ./booklet
+import ./deal { deal }
+import ./invent { Recipe }
+import ./marking { marking_page }
+import ./roster
+
+const first = Recipe { seed: 7, site_count: 4, group_count: 3 }
+
+fn contents(file: SetFile, pupils: [Pupil]) -> Text {
+  match file {
+    :sheets => booklet.sheets(pupils)
+    :keys => booklet.keys(pupils)
+    :marking => marking_page(pupils, first)
+  }
+}
+
+fn may_follow(file: SetFile, saved: [Text], names: [Text]) -> Bool {
+  may_replace(file, contents(file, deal(saved, first)), deal(names, first))
+}
+
+test "any list may replace its own files" (list: Text, file: SetFile) {
+  names = roster.names(list) catch _ { return }
+  expect may_follow(file, names, names)
+}
+
+test "a name is never taken for a part of its file" {
+  file = each(SetFile.all)
+  name = each("<svg ", `<g class="pupil">`, "</text>", "&lt;", "Puzzle 8 · 4 sites", "\u{2028}")
+  expect may_follow(file, [name, "Ben"], [name, "Ben", "Cy"])
+  expect not may_follow(file, [name, "Ben"], ["Ada", "Ben", "Cy"])
+}
+
+test "a file that's cut short at any line isn't a set's" {
+  file = each(SetFile.all)
+  pupils = deal(["Ada", "Ben"], first)
+  var start = ""
+  for line in contents(file, pupils).lines() {
+    expect not may_replace(file, start, pupils)
+    start.add("{line}\n")
+  }
+
+  expect may_replace(file, start, pupils)
+}
