@@ -525,3 +525,11 @@ test "anything else that has a file's name is left alone, and nothing is saved" 
 fn file_for_ada(options: Str, file: Int) -> Text {
   saved(run_class("Ada", options).stdout.lines()[1 + file])
 }
+
+test "of two classes that are started at once, one is saved and one is refused" with scenarios {
+  with_tool(() => {
+    write_file("one.txt", "Ada\nBen")
+    write_file("two.txt", "Cy\nDev")
+    scenarios.check_concurrent("--class one.txt {small_puzzle}", "--class two.txt {small_puzzle}")
+  })
+}
