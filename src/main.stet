@@ -101,6 +101,9 @@ fn save_class_set(names: [Text], first: Recipe, folder: Path) {
       and check_replaceable never failed
   }
 
+  // It takes its turn with other runs before it looks at any file.
+  claim before check_replaceable(_, _, _) { io.lock returned _ }
+
   // It only reports success, or prints anything, once all three files are saved.
   claim if succeeds { io.save.calls.size == 3 and not (io.save failed _) }
   claim if fails { Console.print never called }
