@@ -20,6 +20,8 @@ None.
 10. Adding names to the end of the list changes nobody else's puzzle.
 11. With `--bees N`, the groups printed on each sheet add up to exactly N, whatever a list's length.
 12. No run removes a pupil from a saved set, or changes their puzzle there.
+13. A set's three files never disagree about who has which puzzle, even after a failed save or two
+    runs at once. A file may be missing, or lack the last pupils, until a run succeeds.
 
 ## Other rules
 - "Only one bracket" is about the shape that the sheet prints. Another shape may also let the named
@@ -57,6 +59,8 @@ None.
   seed or size that was renamed. A file that can't be read also exits 1 and saves nothing.
 - A class set's sheets, keys and marking page are saved in that order. A failed save exits 1 and
   leaves those already saved. Nothing is printed until all three are saved.
+- Class runs take turns to save in a folder, by locking it. A run waits for as long as that takes, and
+  exits 1 if the folder can't be locked.
 - A pupil's name has a line to itself above the page's title. A name that might not fit, there or on
   the marking page, is printed smaller, and is never cut short.
 - An answer is written with initials, and each vote in parentheses. The side with more sites goes

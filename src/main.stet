@@ -92,7 +92,7 @@ fn check_replaceable(path: Path, file: SetFile, pupils: [Pupil]) {
 
 fn save_class_set(names: [Text], first: Recipe, folder: Path) {
   // Nothing is removed, so a failed save leaves the files that were saved before it.
-  claim never uses files except [files.read, io.make_folders, io.save]
+  claim never uses files except [files.read, io.make_folders, io.lock, io.save]
 
   // No file is saved until it has passed its check, and so have the other two.
   claim before io.save(path, _) {
@@ -115,13 +115,18 @@ fn save_class_set(names: [Text], first: Recipe, folder: Path) {
   sheets_path: Path = "{folder}/{stem}-sheets.html"
   keys_path: Path = "{folder}/{stem}-keys.html"
   marking_path: Path = "{folder}/{stem}-marking.svg"
+
+  // Other runs wait from the first check to the last save. Each file then only gains pupils from
+  // one list, so the three agree even if a save fails.
+  lock = io.lock("{folder}/")
   check_replaceable(sheets_path, :sheets, pupils)
   check_replaceable(keys_path, :keys, pupils)
   check_replaceable(marking_path, :marking, pupils)
-
   io.save(sheets_path, booklet.sheets(pupils))
   io.save(keys_path, booklet.keys(pupils))
   io.save(marking_path, marking_page(pupils, first))
+  _ = take lock
+
   for pupil in pupils { Console.print(gradebook_line(pupil)) }
   Console.print("{sheets_path}\n{keys_path}\n{marking_path}")
 }
