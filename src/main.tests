@@ -585,3 +585,34 @@ test "whatever fails or runs at once, the files agree and no pupil is lost" with
     for name in class_files { expect puzzles_in(name) == fullest }
   })
 }
+
+// Getting the names right
+
+test "a spreadsheet's quotes aren't printed" with scenarios {
+  lines = [
+    `"Smith, Ada"`,
+    `""`,
+    ` " Robert  ""Bob"" Lee "`,
+    `"Jo" or "Joe"`,
+    "Lee,Ann",
+    `"María Fernanda Rodríguez de la Peña Ruiz"`,
+  ]
+  with_tool(() => {
+    outcome = run_class(lines.join("\r\n") + "\r\n", "--seed 7")
+    expect outcome.exit_code == 0 and outcome.stderr == ""
+    expect outcome.stdout == """
+      Smith, Ada\t7\tChimney\t(((A F) C) ((B E) D))
+      Robert "Bob" Lee\t8\tAttic\t(((C F) A) ((D E) B))
+      "Jo" or "Joe"\t9\tDovecote\t(((A B) E) ((C F) D))
+      Lee,Ann\t10\tElm\t(((A F) E) ((B C) D))
+      María Fernanda Rodríguez de la Peña Ruiz\t11\tBarrel\t(((A D) B) ((E F) C))
+      ./class-7-6x5-sheets.html
+      ./class-7-6x5-keys.html
+      ./class-7-6x5-marking.svg
+
+      """
+    for file in ["sheets.html", "keys.html", "marking.svg"] {
+      expect texts(saved("class-7-6x5-{file}")).has("Smith, Ada")
+    }
+  })
+}
