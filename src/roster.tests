@@ -45,3 +45,32 @@ test "the names of any list are read back unchanged" (list: Text) {
   found = names(list) catch _ { return }
   expect names("\u{feff}{found.join("\r\n")}") == found
 }
+
+// This is how a spreadsheet saves a cell that it quotes.
+fn quoted(cell: Str) -> Text { "\"{cell.replace(`"`, `""`)}\"" }
+
+// Every text of up to `size` of these characters.
+fn texts_up_to(size: Int) -> List<Text> {
+  if size == 0 { return [""] }
+  [""] + texts_up_to(size - 1).flat_map(text => ["a", ",", " ", `"`].map(last => text + last))
+}
+
+test "a line that a spreadsheet could have quoted gives its cell, and any other keeps its quotes" {
+  cells_by_line = Map.of(texts_up_to(5), cell => (quoted(cell), cell))
+  for line in texts_up_to(7) {
+    name = (cells_by_line.get(line.trim()) else line).words().list().join(" ")
+    expect names("Ben\n{line}") == if name.is_empty() { ["Ben"] } else { ["Ben", name] }
+  }
+}
+
+test "the names of any list are read back unchanged from a spreadsheet" (list: Text) {
+  found = names(list) catch _ { return }
+  expect names(found.map(name => quoted(name)).join("\r\n")) == found
+}
+
+test "length and repeats are judged without a spreadsheet's quotes" {
+  expect names(quoted(`"`.repeat(40))) == [`"`.repeat(40)]
+  expect names(quoted(`"`.repeat(41))) fails :long_name(1)
+  expect names("Ada\n\"\"\n\" Ada\"") fails :repeated_name(3, 1)
+  expect names(`""`) fails :no_names
+}
