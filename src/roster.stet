@@ -45,7 +45,20 @@ pub fn names(list: [u8]) -> List<Text> {
   lines_by_name.keys()
 }
 
-// `words` and `trim` won't do, since they would also drop a form feed or a stray carriage return.
 fn tidied(line: Str) -> Text {
+  trimmed = single_spaced(line)
+  cell = unquoted(trimmed) else return trimmed
+  single_spaced(cell)
+}
+
+// A spreadsheet puts quotes around some cells, and doubles any that are inside.
+fn unquoted(line: Str) -> Text? {
+  inside = try (try line.strip_prefix(`"`)).strip_suffix(`"`)
+  if inside.replace(`""`, "").has('"') { return none }
+  inside.replace(`""`, `"`)
+}
+
+// `words` and `trim` won't do, since they would also drop a form feed or a stray carriage return.
+fn single_spaced(line: Str) -> Text {
   line.split_in(blanks).filter(word => not word.is_empty()).join(" ")
 }

@@ -43,7 +43,15 @@ test "Latin-1 and UTF-16 are refused" {
 
 test "the names of any list are read back unchanged" (list: Text) {
   found = names(list) catch _ { return }
-  expect names("\u{feff}{found.join("\r\n")}") == found
+
+  // A name that's itself in quotes would be taken for a spreadsheet's cell.
+  lines = found.map(name => if name.starts_with(`"`) and name.ends_with(`"`) {
+    quoted(name)
+  } else {
+    name
+  })
+
+  expect names("\u{feff}{lines.join("\r\n")}") == found
 }
 
 // This is how a spreadsheet saves a cell that it quotes.
