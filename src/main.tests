@@ -616,3 +616,25 @@ test "a spreadsheet's quotes aren't printed" with scenarios {
     }
   })
 }
+
+test "invisible characters don't make pupils" with scenarios {
+  with_tool(() => {
+    expect run_class("Ada\n\u{a0}\n\u{feff}\"Ada\"\u{a0}\n", "--seed 7") == CommandResult {
+      exit_code: 2,
+      stderr: "rig-the-vote: list.txt: line 3: the name is already on line 1\n",
+    }
+
+    list = "\u{feff}Ada\u{a0} Lee\n\u{a0}\n\u{200b}\n\u{feff}\"Ben\"\u{3000}\nC\u{200b}y\n"
+    outcome = run_class(list, "--seed 7")
+    expect outcome.exit_code == 0 and outcome.stderr == ""
+    expect outcome.stdout == """
+      Ada Lee\t7\tChimney\t(((A F) C) ((B E) D))
+      Ben\t8\tAttic\t(((C F) A) ((D E) B))
+      Cy\t9\tDovecote\t(((A B) E) ((C F) D))
+      ./class-7-6x5-sheets.html
+      ./class-7-6x5-keys.html
+      ./class-7-6x5-marking.svg
+
+      """
+  })
+}
