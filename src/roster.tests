@@ -82,3 +82,39 @@ test "length and repeats are judged without a spreadsheet's quotes" {
   expect names("Ada\n\"\"\n\" Ada\"") fails :repeated_name(3, 1)
   expect names(`""`) fails :no_names
 }
+
+// Unicode's category Zs, written out.
+const spaces = " \u{a0}\u{1680}\u{2000}\u{2001}\u{2002}\u{2003}\u{2004}\u{2005}\u{2006}\u{2007}\u{2008}\u{2009}\u{200a}\u{202f}\u{205f}\u{3000}"
+
+// It has each of the rules to meet: quotes, line ends, a repeat and the longest name.
+const awkward_lines = [
+  "Ada Lee\r\n \"Jo \"\"J\"\" Ng\" \n\"\"\n\n",
+  "Ada\n \nAda \n",
+  " {"a".repeat(38)} b ",
+]
+
+fn verdict(list: Str) -> Text {
+  names(list).join("|") catch problem { "{problem}" }
+}
+
+test "a byte order mark or a zero-width space changes nothing, wherever it is" {
+  (list, mark) = (each(awkward_lines), each("\u{feff}", "\u{200b}"))
+  for at in 0..=list.size {
+    expect verdict(list[..at] + mark + list[at..]) == verdict(list)
+  }
+}
+
+test "every kind of space does what a plain one does, wherever it is" {
+  (list, space) = (each(awkward_lines), each(spaces.char_list()))
+  for at in 0..=list.size {
+    expect verdict("{list[..at]}{space}{list[at..]}") == verdict("{list[..at]} {list[at..]}")
+  }
+}
+
+test "every other character stays, unless it's a control character" {
+  for code in 0xa0..0x1_0000 {
+    c = Char.of(u32(code)) else continue
+    if "{spaces}\u{feff}\u{200b}".contains("{c}") { continue }
+    expect names("{c}a{c}") == ["{c}a{c}"]
+  }
+}
