@@ -41,13 +41,16 @@ None.
 - No site has fewer first choices than the named one, which also loses head to head to the favorite.
 - The sheet's grid has one pairing filled in as an example, which is always the Attic and the Barrel.
 - Making a puzzle again replaces its two files. If the key can't be saved, the sheet stays.
-- A class list is UTF-8, with or without a byte order mark, and its lines end with LF or CR LF. Each
-  run of spaces and tabs becomes one space, the ends are trimmed, and empty lines are skipped.
+- A class list is UTF-8. Before anything else, every U+FEFF and U+200B is dropped, and each character
+  of Unicode's category Zs becomes a space.
+- Its lines end with LF or CR LF. Each run of spaces and tabs becomes one space, the ends are trimmed,
+  and empty lines are skipped.
 - If a trimmed line is a pair of double quotes around text whose own quotes are all doubled, the name
   is that text, with each doubled quote made single and its spaces tidied. It's skipped if that's
   empty. Any other line keeps its quotes, and a comma never splits a line.
 - A list has 1 to 40 names of at most 40 characters, with no control characters and no two exactly
-  alike. Any other list exits 2, one that can't be read exits 1, and neither saves anything.
+  alike, judged once they're tidied and unquoted. Any other list exits 2, one that can't be read exits
+  1, and neither saves anything.
 - A character is a Unicode code point, and names are compared by them, so the two ways to store "Zoë"
   are two names. A control character is one of Unicode's category Cc.
 - Only a list's first problem is reported. A bad or repeated name is given as `line N`, counting

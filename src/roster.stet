@@ -30,7 +30,7 @@ pub Problem is Shown {
 pub fn names(list: [u8]) -> List<Text> {
   text = list.utf8() else fail Problem.not_utf8
   var lines_by_name = Map<Text, Int>()
-  for at, typed in text.lines() {
+  for at, typed in with_plain_spaces(text).lines() {
     line = at + 1
     name = tidied(typed)
     if name.is_empty() { continue }
@@ -43,6 +43,17 @@ pub fn names(list: [u8]) -> List<Text> {
   if lines_by_name.is_empty() { fail Problem.no_names }
   if lines_by_name.size > max_pupils { fail Problem.too_many_names(lines_by_name.size) }
   lines_by_name.keys()
+}
+
+// Only these two invisible characters are dropped, since some scripts need the others.
+fn with_plain_spaces(text: Str) -> Text {
+  var plain = ""
+  for c in text.chars {
+    if c is '\u{feff}' | '\u{200b}' { continue }
+    plain.push_char(if unicode.category(c) == :space_separator { ' ' } else { c })
+  }
+
+  plain
 }
 
 fn tidied(line: Str) -> Text {

@@ -25,8 +25,8 @@ test "a control character is refused, even at the end of a name or alone" {
   expect names("Ada\r\n\r\n{name}\r\n") fails :control_character(3)
 }
 
-test "other spaces, joiners and direction marks stay as they were typed" {
-  name = each("Ada\u{a0}Lee\u{a0}", "علی\u{200c}رضا", "\u{200f}נועה")
+test "joiners and direction marks stay as they were typed" {
+  name = each("Ada\u{2060}Lee\u{200d}", "علی\u{200c}رضا", "\u{200f}נועה")
   expect names(name) == [name]
 }
 
