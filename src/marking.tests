@@ -38,3 +38,11 @@ test "the rows begin in the same place, whatever the class's size" {
   with_others = marking_page(deal(["Ada", "Ben", "Cleo"], first), first)
   expect alone.cut_text("Ada").0 == with_others.cut_text("Ada").0
 }
+
+test "a long, ordinary name keeps its size, beside a short number and beside the longest" {
+  name = "María Fernanda Rodríguez de la Peña Ruiz"
+  (seed, size) = each((7, 12), (Int.max_value(), 9))
+  first = Recipe { seed, site_count: 4, group_count: 3 }
+  page = marking_page(deal([name], first), first)
+  expect page.lines().any(line => line.contains(name) and line.contains("font-size=\"{size}\""))
+}

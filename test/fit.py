@@ -24,8 +24,8 @@ WIDTHS = {
         27: "'", 28: "ijl", 29: "IJ", 32: " ,.·", 34: ":", 35: "f", 39: "t()", 40: "!", 41: "r",
         50: "–", 52: "sz", 55: "c", 56: "L", 58: "Fk", 59: "vxy", 60: "P", 61: "TYao", 62: "e",
         63: "ESbdghnpqu", 64: "0123456789", 66: "K", 68: "AV", 69: "BRXZ", 70: "C", 73: "U",
-        75: "HN", 77: "DG", 79: "OQ", 82: "w", 86: "M", 97: "m", 99: "W", 100: "@", 107: "Œ",
-        109: "Щ",
+        75: "HN", 77: "DG", 79: "OQ", 82: "w", 86: "M", 91: "Ơ", 97: "m", 99: "W", 100: "@",
+        107: "Œ", 109: "Щ", 163: "ᙱ",
     },
     "bold": {
         31: "'", 34: "ijl", 35: " ", 37: "IJ", 38: ",.·", 40: ":", 44: "f", 46: "!", 48: "t",
@@ -120,7 +120,8 @@ def pages(*recipe):
 
 def class_pages(*recipe):
     """Makes a class set whose names are as wide as can be, and returns all of its pages."""
-    Path("list.txt").write_text("\n".join(letter * 40 for letter in "@WmOoŒЩi"), encoding="utf-8")
+    names = [letter * 40 for letter in "@WmOoŒЩiƠ"] + ["ᙱ" * 25, "ᙱ" * 26]
+    Path("list.txt").write_text("\n".join(names), encoding="utf-8")
     paths = run(*recipe, "--class", "list.txt")[-3:]
     files = "".join(Path(path).read_text(encoding="utf-8") for path in paths)
     return [ElementTree.fromstring(page) for page in re.findall(r"<svg .*?</svg>", files, re.S)]
