@@ -22,6 +22,7 @@ None.
 12. No run removes a pupil from a saved set, or changes their puzzle there.
 13. A set's three files never disagree about who has which puzzle, even after a failed save or two
     runs at once. A file may be missing, or lack the last pupils, until a run succeeds.
+14. In the measured font, DejaVu Sans, every allowed name is printed whole and clear of other words.
 
 ## Other rules
 - "Only one bracket" is about the shape that the sheet prints. Another shape may also let the named
@@ -67,7 +68,7 @@ None.
   leaves those already saved. Nothing is printed until all three are saved.
 - Class runs take turns to save in a folder, by locking it. A run waits for as long as that takes, and
   exits 1 if the folder can't be locked.
-- A pupil's name has a line to itself above the page's title. A name that might not fit, there or on
-  the marking page, is printed smaller, and is never cut short.
+- A pupil's name has a line to itself above the page's title. A name that might be too wide or too
+  tall, there or on the marking page, is printed smaller, even if it's then too small to read.
 - An answer is written with initials, and each vote in parentheses. The side with more sites goes
   first, or if they have as many, the side with the alphabetically earliest site.

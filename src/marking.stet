@@ -67,7 +67,7 @@ fn figure(rows: [Row]) -> Figure {
     y = (at + 1) * row_height
     fill = if at % 2 == 0 { svg.wax } else { svg.white }
     stripe = svg.box(Rect { x: 0, y, width: content_width, height: row_height }, fill)
-    name_font = font_to_fit(row.name, name_room, font_size)
+    name_font = font_to_fit(row.name, name_room, row_height, font_size)
     words = cells(row, y, number_x, name_font, Font { size: font_size })
     parts.push(svg.group("pupil", [stripe, Html.join(words)]))
   }

@@ -35,7 +35,9 @@ pub fn Page.to_svg_with_foot(self, foot: Str) -> Text { @framed(0, @contents(foo
 
 // The page that `to_svg` makes, with the name on a strip of its own above it.
 pub fn Page.with_name(self, recipe: Recipe, name: Str) -> Html {
-  name_line = svg.text(margin, -12, name, font_to_fit(name, content_width, 18))
+  middle = -12
+  font = font_to_fit(name, content_width, 2 * (name_strip_height + middle), 18)
+  name_line = svg.text(margin, middle, name, font)
   @framed(-name_strip_height, Html.join([@contents(label(recipe)), name_line]))
 }
 

@@ -16,11 +16,11 @@ pub fn Rect.bottom(self) -> Int { @y + @height }
 
 pub type Anchor = start | middle | end
 pub type Weight = normal | bold
-pub data Font { size: Int, weight: Weight = :normal, color: Text = ink }
+pub data Font { size: F64, weight: Weight = :normal, color: Text = ink }
 
 // `y` is the middle of the line of text, and not its baseline.
 pub fn text(x: Int, y: Int, words: Str, font: Font, anchor: Anchor = :start) -> Html {
-  baseline = y + font.size * 36 / 100
+  baseline = F64(y) + (font.size * 36 / 100).floor()
   """
     <text x="{x}" y="{baseline}" font-size="{font.size}" font-weight="{font.weight.name}" fill="{font.color}" text-anchor="{anchor.name}">{words}</text>
 

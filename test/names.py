@@ -4,6 +4,7 @@
 Chromium measures their ink in that font, with its ligatures, joined forms and piles of accents.
 """
 import html
+import itertools
 import json
 import os
 import random
@@ -17,7 +18,7 @@ from concurrent.futures import ThreadPoolExecutor
 from pathlib import Path
 
 FONT = "DejaVu Sans"
-TEXT = re.compile(r'<text x="(\d+)" y="(-?\d+)" font-size="(\d+)"[^>]*>([^<]*)</text>')
+TEXT = re.compile(r'<text x="(\d+)" y="(-?\d+)" font-size="([\d.]+)"[^>]*>([^<]*)</text>')
 
 # These are in the pages' units.
 PAGE_WIDTH, PAGE_MARGIN, STRIP_TOP, TITLE_TOP, ROW_HEIGHT, SPACE = 760, 20, -28, 14, 20, 4
@@ -69,6 +70,11 @@ def awkward_names(characters):
             names |= {letter + accent * count for count in (1, 2, 3, 39)} | {(letter + accent) * 20}
         names.add("A" + (accent + "\u2060") * 19)
 
+    # Marks that belong together may be stacked or joined.
+    for pair in itertools.product([c for c in accents if "\u0590" <= c <= "\u0eff"], repeat=2):
+        if abs(ord(pair[0]) - ord(pair[1])) < 48:
+            names |= {letter + "".join(pair) for letter in "aﺄېຟ"}
+
     draw = random.Random(1)
     for _ in range(2000):
         pool = draw.sample(characters, 2) + [draw.choice(LETTERS)] + draw.sample(accents, 2)
@@ -88,7 +94,7 @@ def class_set(seed, names):
 
 def name_area(text, name):
     """The left, right, top and bottom of a name's ink, where it's printed."""
-    x, y, size = map(int, text[:3])
+    x, y, size = map(float, text[:3])
     assert html.unescape(text[3]) == name
     left, right, up, down = (size * reach for reach in INK[name])
     return x - left, x + right, y - up, y + down
