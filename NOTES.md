@@ -64,6 +64,9 @@ None.
   the first such file. A bad list is reported before that.
 - "Anything else" includes a folder, a link, an empty or cut-off file, and a file of another kind,
   seed or size that was renamed. A file that can't be read also exits 1 and saves nothing.
+- A name in a set from an earlier release is tidied by today's rules before it's compared, so
+  `"Smith, Ada"` is the pupil `Smith, Ada`. A pupil whose name is then empty matches nobody, so that
+  set has to be deleted before it's made again.
 - A class set's sheets, keys and marking page are saved in that order. A failed save exits 1 and
   leaves those already saved. Nothing is printed until all three are saved.
 - Class runs take turns to save in a folder, by locking it. A run waits for as long as that takes, and

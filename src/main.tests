@@ -638,3 +638,23 @@ test "invisible characters don't make pupils" with scenarios {
       """
   })
 }
+
+// The last release that kept quotes and no-break spaces saved this set, from `earlier_list`.
+const earlier_set = embed "earlier_set/"
+const earlier_list = "\"Smith, Ada\"\r\n{"ᙱ".repeat(26)}\u{a0}\r\n"
+
+test "an earlier release's set is kept safe, and its own list still works" with scenarios {
+  with_tool(() => {
+    for (name, contents) in earlier_set { write_file(name, contents) }
+    before = class_folder()
+    for list in ["Smith, Ada", "Smith, Ada\nBen", "Ben\n{earlier_list}"] {
+      expect_refusal(run_class(list, small_puzzle), class_files[0])
+      expect class_folder() == before
+    }
+
+    list = earlier_list + each("", "Cy")
+    expect run_class(list, small_puzzle).exit_code == 0
+    expect run_class(list, "{small_puzzle} --out fresh").exit_code == 0
+    for name in class_files { expect saved(name) == saved("fresh/{name}") }
+  })
+}

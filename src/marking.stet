@@ -2,7 +2,7 @@
 import markup
 import ./deal { Pupil }
 import ./invent { Recipe }
-import ./lettering { font_to_fit }
+import ./lettering { font_to_fit, name_text }
 import ./notation { written }
 import ./page { Figure, Page, Section, content_width }
 import ./roster { max_pupils }
@@ -79,7 +79,7 @@ fn figure(rows: [Row]) -> Figure {
 fn cells(row: Row, top: Int, number_x: Int, name_font: Font, font: Font) -> List<Html> {
   y = top + row_height / 2
   [
-    svg.text(padding, y, row.name, name_font),
+    name_text(padding, y, row.name, name_font),
     svg.text(number_x, y, row.number, font),
     svg.text(site_x, y, row.site, font),
     svg.text(answer_x, y, row.answer, font),

@@ -2,7 +2,7 @@
 import markup
 import ./art
 import ./invent { Recipe }
-import ./lettering { font_to_fit }
+import ./lettering { font_to_fit, name_text }
 import ./svg { Font, Rect }
 
 // At about 182 by 245 mm, a page fits on both A4 and Letter paper, with half-inch margins. So
@@ -37,7 +37,7 @@ pub fn Page.to_svg_with_foot(self, foot: Str) -> Text { @framed(0, @contents(foo
 pub fn Page.with_name(self, recipe: Recipe, name: Str) -> Html {
   middle = -12
   font = font_to_fit(name, content_width, 2 * (name_strip_height + middle), 18)
-  name_line = svg.text(margin, middle, name, font)
+  name_line = name_text(margin, middle, name, font)
   @framed(-name_strip_height, Html.join([@contents(label(recipe)), name_line]))
 }
 

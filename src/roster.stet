@@ -45,6 +45,9 @@ pub fn names(list: [u8]) -> List<Text> {
   lines_by_name.keys()
 }
 
+// Returns the name that a list's line gives, which is empty if the line is to be skipped.
+pub fn name_on(line: Str) -> Text { tidied(with_plain_spaces(line)) }
+
 // Only these two invisible characters are dropped, since some scripts need the others.
 fn with_plain_spaces(text: Str) -> Text {
   var plain = ""

@@ -41,3 +41,10 @@ test "a file that's cut short at any line isn't a set's" {
 
   expect may_replace(file, start, pupils)
 }
+
+test "a name that's meant to be in quotes isn't the same pupil as one without them" {
+  file = each(SetFile.all)
+  expect may_follow(file, ["Ada", `"Ben"`], ["Ada", `"Ben"`, "Ben"])
+  expect not may_follow(file, ["Ada", `"Ben"`], ["Ada", "Ben"])
+  expect not may_follow(file, ["Ada", "Ben"], ["Ada", `"Ben"`])
+}
