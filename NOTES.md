@@ -1,7 +1,8 @@
 # Notes
 
 ## Open questions
-None.
+- An earlier release made a pupil of a line such as `""`. Should its list be allowed to replace that
+  set, if those pupils came last? For now it's refused, since their sheets may have been handed out.
 
 ## Rules that must always hold
 1. Every tally is what I get by counting the bees on the printed ballots.

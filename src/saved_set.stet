@@ -7,7 +7,7 @@ import ./roster
 
 pub type SetFile = sheets | keys | marking
 
-// The largest class's files have under 2 MB each, so there's no need to read one that's this large.
+// The largest class's files have about 2 MB each, so there's no need to read one that's this large.
 pub const too_many_bytes = 20_000_000
 
 // `size` is in words, as at the foot of a page.
