@@ -1,12 +1,12 @@
 // The options that choose a puzzle. The other tests of the whole program are in scenes/, by
 // subject.
 import server/scenarios { CommandResult, run_command, write_file }
-import ./printed { texts, texts_of }
+import ./printed { pages, texts, texts_of }
 import ./scenes/tool { run_class, saved, with_tool }
 
 // Adds up the sizes on the ballots of each sheet in a file.
 fn bees_on_sheets(path: Str) -> List<Int> {
-  saved(path).split_text("<svg ").list()[1..].map(page => {
+  pages(saved(path)).map(page => {
     texts_of(page, "ballots").filter_map(words => (try words.strip_suffix(" bees")).to_int()).sum()
   })
 }

@@ -18,8 +18,9 @@ test "every pairing has exactly one winner" (site_count: SiteCount, seed: Int) {
   }
 }
 
-test "a swarm that could tie is refused" {
-  expect Swarm.of(4, []) is none
+test "a swarm with no bees is refused, since every vote is tied" { expect Swarm.of(4, []) is none }
+
+test "a swarm with no tie is accepted, whether its total is even or odd" {
   expect Swarm.of(4, [Group { size: 2, ranking: [0, 1, 2, 3] }]) is not none
   expect Swarm.of(4, [Group { size: 3, ranking: [0, 1, 2, 3] }]) is not none
 }

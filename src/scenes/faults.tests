@@ -1,25 +1,22 @@
 // Saving a class set while the disk fails, or while other runs save too.
 import tasks
 import server/scenarios { main_host, read_file, run_command, write_file }
-import ../printed { texts }
+import ../printed { pages, texts }
 import ./tool { class_files, run_class, saved, small_puzzle, with_tool }
 
 // Returns each pupil's name and number, as in "Ada 7", or none of them if the file is missing.
 fn puzzles_in(file: Str) -> List<Text> {
-  words = texts(read_file(file) else "")
-  var found = List<Text>()
-  for at, name in words {
-    if name is not "Ada" | "Ben" | "Cy" | "Dev" { continue }
-    number = if file.ends_with(".svg") {
-      words[at + 1][..]
-    } else {
-      words[at - 1].words().list()[1]
-    }
-
-    found.push("{name} {number}")
+  contents = read_file(file) else return []
+  if file.ends_with(".svg") {
+    return contents.split_text(`<g class="pupil">`)
+      .list()[1..]
+      .map(row => texts(row)[..2].join(" "))
   }
 
-  found
+  pages(contents).map(page => {
+    [.., foot, name] = texts(page) else panic("a page ends with its foot and its pupil's name")
+    "{name} {foot.words().list()[1]}"
+  })
 }
 
 fn begins_with(list: [Text], start: [Text]) -> Bool { list.first_items(start.size) == start }

@@ -1,25 +1,15 @@
 // Which pupil gets which puzzle, as a class set prints it.
 import server/scenarios
-import ./tool { run_class, small_puzzle, with_tool }
+import ./tool { run_class, seed_7_success, small_puzzle, with_tool }
 
 test "a class set lists its pupils, and then its three files" with scenarios {
   with_tool(() => {
-    list = "Ada\nBen\nCleo\n"
-    outcome = run_class(list, "--seed 7")
-    expect outcome.exit_code == 0 and outcome.stderr == ""
-    expect outcome.stdout == """
-      Ada\t7\tChimney\t(((A F) C) ((B E) D))
-      Ben\t8\tAttic\t(((C F) A) ((D E) B))
-      Cleo\t9\tDovecote\t(((A B) E) ((C F) D))
-      ./class-7-6x5-sheets.html
-      ./class-7-6x5-keys.html
-      ./class-7-6x5-marking.svg
-
-      """
+    expect run_class("Ada\nBen\nCleo\n", "--seed 7") == seed_7_success(["Ada", "Ben", "Cleo"])
   })
 }
 
-test "without --bees, a class set is as it was" with scenarios {
+test "a class set's numbers begin at the seed, and its files are named for its size"
+    with scenarios {
   with_tool(() => {
     outcome = run_class("Ada\nBen\n", "--seed 100 --groups 4")
     expect outcome.exit_code == 0 and outcome.stderr == ""

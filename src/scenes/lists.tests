@@ -1,7 +1,9 @@
 // How a class list becomes names, and which lists are refused.
 import server/scenarios { CommandResult, read_file, run_command, write_file }
 import ../printed { texts }
-import ./tool { class_files, run_class, saved, small_puzzle, with_tool }
+import ./tool {
+  class_files, run_class, saved, seed_7_files, seed_7_success, small_puzzle, with_tool,
+}
 
 test "a list from a spreadsheet is tidied, and its set is saved in a new folder" with scenarios {
   with_tool(() => {
@@ -31,22 +33,15 @@ test "a spreadsheet's quotes aren't printed" with scenarios {
     `"María Fernanda Rodríguez de la Peña Ruiz"`,
   ]
   with_tool(() => {
-    outcome = run_class(lines.join("\r\n") + "\r\n", "--seed 7")
-    expect outcome.exit_code == 0 and outcome.stderr == ""
-    expect outcome.stdout == """
-      Smith, Ada\t7\tChimney\t(((A F) C) ((B E) D))
-      Robert "Bob" Lee\t8\tAttic\t(((C F) A) ((D E) B))
-      "Jo" or "Joe"\t9\tDovecote\t(((A B) E) ((C F) D))
-      Lee,Ann\t10\tElm\t(((A F) E) ((B C) D))
-      María Fernanda Rodríguez de la Peña Ruiz\t11\tBarrel\t(((A D) B) ((E F) C))
-      ./class-7-6x5-sheets.html
-      ./class-7-6x5-keys.html
-      ./class-7-6x5-marking.svg
-
-      """
-    for file in ["sheets.html", "keys.html", "marking.svg"] {
-      expect texts(saved("class-7-6x5-{file}")).has("Smith, Ada")
-    }
+    names: List<Str> = [
+      "Smith, Ada",
+      `Robert "Bob" Lee`,
+      `"Jo" or "Joe"`,
+      "Lee,Ann",
+      "María Fernanda Rodríguez de la Peña Ruiz",
+    ]
+    expect run_class(lines.join("\r\n") + "\r\n", "--seed 7") == seed_7_success(names)
+    for file in seed_7_files { expect texts(saved(file)).has("Smith, Ada") }
   })
 }
 
@@ -58,17 +53,7 @@ test "invisible characters don't make pupils" with scenarios {
     }
 
     list = "\u{feff}Ada\u{a0} Lee\n\u{a0}\n\u{200b}\n\u{feff}\"Ben\"\u{3000}\nC\u{200b}y\n"
-    outcome = run_class(list, "--seed 7")
-    expect outcome.exit_code == 0 and outcome.stderr == ""
-    expect outcome.stdout == """
-      Ada Lee\t7\tChimney\t(((A F) C) ((B E) D))
-      Ben\t8\tAttic\t(((C F) A) ((D E) B))
-      Cy\t9\tDovecote\t(((A B) E) ((C F) D))
-      ./class-7-6x5-sheets.html
-      ./class-7-6x5-keys.html
-      ./class-7-6x5-marking.svg
-
-      """
+    expect run_class(list, "--seed 7") == seed_7_success(["Ada Lee", "Ben", "Cy"])
   })
 }
 

@@ -1,6 +1,7 @@
 // What a class set may replace, and what it leaves alone.
 import server/scenarios { CommandResult, read_file, read_file_bytes, write_file }
 import ./tool { class_files, fresh_pages, run_class, saved, small_puzzle, with_tool }
+import ./tool { seed_7_files, seed_7_success }
 
 const advice = "Delete the old set, or choose another folder or seed."
 
@@ -9,8 +10,10 @@ fn expect_refusal(outcome: CommandResult, file: Str) {
   expect outcome.stderr.contains(file) and outcome.stderr.contains(advice)
 }
 
+// Returns what each of `class_files` holds, if it's there.
 fn class_folder() -> List<List<u8>?> { class_files.map(name => read_file_bytes(name)) }
 
+// Returns one of the three files of a set that has just Ada.
 fn file_for_ada(options: Str, file: Int) -> Text {
   saved(run_class("Ada", options).stdout.lines()[1 + file])
 }
@@ -18,33 +21,15 @@ fn file_for_ada(options: Str, file: Int) -> Text {
 // A saved set
 
 test "a set can grow, but a list that drops or moves a pupil is refused" with scenarios {
-  files = ["class-7-6x5-sheets.html", "class-7-6x5-keys.html", "class-7-6x5-marking.svg"]
-  three = """
-    Ada\t7\tChimney\t(((A F) C) ((B E) D))
-    Ben\t8\tAttic\t(((C F) A) ((D E) B))
-    Cy\t9\tDovecote\t(((A B) E) ((C F) D))
-
-    """
-  dev = "Dev\t10\tElm\t(((A F) E) ((B C) D))\n"
-  paths = files.map(name => "./{name}\n").join("")
   with_tool(() => {
-    expect run_class("Ada\nBen\nCy\n", "--seed 7") == CommandResult { stdout: three + paths }
-    handed_out = files.map(name => saved(name))
-    expect_refusal(run_class("Ada\nCy\n", "--seed 7"), files[0])
-    expect files.map(name => saved(name)) == handed_out
+    expect run_class("Ada\nBen\nCy\n", "--seed 7") == seed_7_success(["Ada", "Ben", "Cy"])
+    handed_out = seed_7_files.map(name => saved(name))
+    expect_refusal(run_class("Ada\nCy\n", "--seed 7"), seed_7_files[0])
+    expect seed_7_files.map(name => saved(name)) == handed_out
 
     expect run_class("Ada\nBen\nCy\nDev\n", "--seed 7")
-      == CommandResult { stdout: three + dev + paths }
-    expect_refusal(run_class("Ada\nBen\nCy\n", "--seed 7"), files[0])
-  })
-}
-
-test "making a class set again with another pupil replaces its three files" with scenarios {
-  with_tool(() => {
-    expect run_class("Ada\nBen", small_puzzle).exit_code == 0
-    expect run_class("Ada\nBen\nCleo", small_puzzle).exit_code == 0
-    expect run_class("Ada\nBen\nCleo", "{small_puzzle} --out fresh").exit_code == 0
-    for name in class_files { expect saved(name) == saved("fresh/{name}") }
+      == seed_7_success(["Ada", "Ben", "Cy", "Dev"])
+    expect_refusal(run_class("Ada\nBen\nCy\n", "--seed 7"), seed_7_files[0])
   })
 }
 

@@ -28,3 +28,24 @@ pub fn fresh_pages() -> (Text, Text) {
   expect run_command("{small_puzzle} --out fresh").exit_code == 0
   (saved("fresh/{sheet_name}"), saved("fresh/{key_name}"))
 }
+
+// What `--seed 7` deals at the default size: each pupil's number, named site and answer.
+const seed_7_puzzles = [
+  "7\tChimney\t(((A F) C) ((B E) D))",
+  "8\tAttic\t(((C F) A) ((D E) B))",
+  "9\tDovecote\t(((A B) E) ((C F) D))",
+  "10\tElm\t(((A F) E) ((B C) D))",
+  "11\tBarrel\t(((A D) B) ((E F) C))",
+]
+
+pub const seed_7_files = [
+  "class-7-6x5-sheets.html", "class-7-6x5-keys.html", "class-7-6x5-marking.svg",
+]
+
+// Returns how a run with `--seed 7` ends if it saves a set for these pupils.
+pub fn seed_7_success(names: [Str]) -> CommandResult {
+  var stdout = ""
+  for at, name in names { stdout.add("{name}\t{seed_7_puzzles[at]}\n") }
+  for file in seed_7_files { stdout.add("./{file}\n") }
+  CommandResult { stdout }
+}
