@@ -14,12 +14,19 @@ fn bees_on_sheets(path: Str) -> List<Int> {
 // The number, the sites and the groups
 
 test "a number that's out of range is refused" with scenarios {
+  (options, culprit) = each(
+    ("--sites 3", "--sites"),
+    ("--sites 9", "--sites"),
+    ("--seed 7 --sites 9", "--sites"),
+    ("--groups 2", "--groups"),
+    ("--groups 8", "--groups"),
+    ("--seed -1", "--seed"),
+    ("--seed x", "--seed"),
+  )
   with_tool(() => {
-    for options in ["--sites 3", "--sites 9", "--groups 2", "--groups 8", "--seed -1", "--seed x"] {
-      outcome = run_command(options)
-      expect outcome.exit_code == 2 and outcome.stdout == ""
-      expect outcome.stderr.contains(options.cut(' ').0)
-    }
+    outcome = run_command(options)
+    expect outcome.exit_code == 2 and outcome.stdout == ""
+    expect outcome.stderr.contains(culprit)
   })
 }
 

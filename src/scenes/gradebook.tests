@@ -81,6 +81,23 @@ test "a class with more pupils than brackets is made, with a warning" with scena
   })
 }
 
+test "with --bees too, numbers are skipped and a repeat is warned of" with scenarios {
+  with_tool(() => {
+    outcome = run_class("Ada\nBen\nCy\nDev\n", "--seed 7 --sites 4 --groups 4 --bees 20")
+    expect outcome.exit_code == 0 and outcome.stderr.contains("repeat")
+    expect outcome.stdout == """
+      Ada\t7\tBarrel\t((A C) (B D))
+      Ben\t8\tChimney\t((A B) (C D))
+      Cy\t14\tChimney\t((A D) (B C))
+      Dev\t20\tAttic\t((A C) (B D))
+      ./class-7-4x4x20-sheets.html
+      ./class-7-4x4x20-keys.html
+      ./class-7-4x4x20-marking.svg
+
+      """
+  })
+}
+
 test "there's only a warning if there are more pupils than brackets" with scenarios {
   with_tool(() => {
     expect run_class("Ada\nBen\nCleo", small_puzzle).stderr == ""

@@ -11,6 +11,13 @@ test "a puzzle is saved under its recipe, in a folder that's made for it" with s
   })
 }
 
+test "the largest puzzle is saved in a folder within a new folder" with scenarios {
+  with_tool(() => {
+    expect run_command("--seed 7 --sites 8 --groups 7 -o out/class")
+      == CommandResult { stdout: "out/class/bees-7-8x7-sheet.svg\nout/class/bees-7-8x7-key.svg\n" }
+  })
+}
+
 test "each page is saved under its own name" with scenarios {
   with_tool(() => {
     (sheet_page, key_page) = fresh_pages()
@@ -37,7 +44,7 @@ test "making a puzzle again replaces its two files, and no others" with scenario
 
 test "a failure to save is reported" with scenarios {
   with_tool(() => {
-    outcome = run_command("--seed 1 --out taken")
+    outcome = run_command("--seed {each(1, 7)} --out taken")
     expect outcome.exit_code == 1 and outcome.stdout == ""
     expect outcome.stderr.contains("taken")
   })

@@ -33,6 +33,29 @@ test "a set can grow, but a list that drops or moves a pupil is refused" with sc
   })
 }
 
+test "a name in quotes is another pupil, and their list needs another seed" with scenarios {
+  with_tool(() => {
+    expect run_class("Ada\r\u{200b}\n\"\"\"Ben\"\"\"\n", "--seed 7")
+      == seed_7_success(["Ada", `"Ben"`])
+    expect_refusal(run_class("Ada\nBen\n", "--seed 7"), seed_7_files[0])
+
+    // A bad list is reported before the set that's in its way.
+    bad = run_class("Cy\n{"a".repeat(41)}\n", "--seed 7")
+    expect bad.exit_code == 2 and bad.stdout == "" and bad.stderr.contains("line 2")
+
+    elsewhere = run_class("Ada\nBen\n", "--seed 500")
+    expect elsewhere.exit_code == 0
+    expect elsewhere.stdout == """
+      Ada\t500\tElm\t(((A B) D) ((C F) E))
+      Ben\t501\tElm\t(((D F) A) ((B C) E))
+      ./class-500-6x5-sheets.html
+      ./class-500-6x5-keys.html
+      ./class-500-6x5-marking.svg
+
+      """
+  })
+}
+
 // One name begins another, and two have characters that aren't saved as they're typed.
 table Child | typed: Str {
   ada       | "Ada"
