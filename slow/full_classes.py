@@ -15,7 +15,7 @@ from pathlib import Path
 
 sys.path.insert(0, str(Path(__file__).parent.parent / "test"))
 from bees import SIZES
-from solve import options_for
+from helpers.checking import options_for
 
 BALLOT_SIZE = re.compile(r">(\d+) bees</text>")
 

@@ -6,7 +6,8 @@ import subprocess
 import xml.etree.ElementTree as ElementTree
 from concurrent.futures import ThreadPoolExecutor
 
-from solve import SVG, Sheet, check, options_for
+from helpers.checking import check, options_for
+from helpers.reading import SVG, Sheet
 
 RANGES = {3: (12, 42), 4: (18, 54), 5: (25, 65), 6: (33, 75), 7: (42, 84)}
 SIZES = [

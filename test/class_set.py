@@ -11,7 +11,8 @@ import xml.etree.ElementTree as ElementTree
 from pathlib import Path
 from typing import NamedTuple
 
-from solve import SVG, Sheet, options_for, parts, size_in_words
+from helpers.checking import options_for, size_in_words
+from helpers.reading import SVG, Sheet, parts
 
 BRACKETS = {4: 3, 5: 30, 6: 90, 7: 315, 8: 315}
 NAMES = ["Zoë O'Neil", 'Sam & <Jo> "&amp;"', "</svg><!--", *(f"Pupil {n}" for n in range(4, 41))]
