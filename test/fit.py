@@ -5,14 +5,12 @@ A page asks for Helvetica or Arial. A computer that has neither usually draws it
 which is wider, so that's the font that words are measured in.
 """
 import itertools
-import os
 import re
-import subprocess
 import xml.etree.ElementTree as ElementTree
-from pathlib import Path
 from typing import NamedTuple
 
-SVG = "{http://www.w3.org/2000/svg}"
+from helpers.program import SITE_COUNTS, SIZES, Size, make_class_set, make_puzzle, pages_in
+from helpers.reading import SVG
 
 # These are in millimeters.
 PAPERS = {"A4": (210, 297), "Letter": (215.9, 279.4)}
@@ -107,46 +105,37 @@ def misfit_papers(page):
             yield f"{width} by {height} mm doesn't fit on {name}"
 
 
-def run(seed, site_count, group_count, *more):
-    options = ["--seed", str(seed), "--sites", str(site_count), "--groups", str(group_count), *more]
-    printed = subprocess.check_output([os.environ["PROGRAM"], *options], timeout=60)
-    return printed.decode().splitlines()
-
-
-def pages(*recipe):
+def pages(seed, size):
     """Makes a puzzle, and returns its sheet and its key."""
-    return [ElementTree.parse(path).getroot() for path in run(*recipe)]
+    return [ElementTree.parse(path).getroot() for path in make_puzzle(seed, size)]
 
 
-def class_pages(*recipe):
+def class_pages(seed, size):
     """Makes a class set whose names are as wide as can be, and returns all of its pages."""
     names = [letter * 40 for letter in "@WmOoŒЩiƠ"] + ["ᙱ" * 25, "ᙱ" * 26]
-    Path("list.txt").write_text("\n".join(names), encoding="utf-8")
-    paths = run(*recipe, "--class", "list.txt")[-3:]
-    files = "".join(Path(path).read_text(encoding="utf-8") for path in paths)
-    return [ElementTree.fromstring(page) for page in re.findall(r"<svg .*?</svg>", files, re.S)]
+    files = make_class_set(seed, size, names).files()
+    return [ElementTree.fromstring(page) for file in files for page in pages_in(file)]
 
 
 problems = {}
 
 
-def measure(recipe, made):
-    for page in made:
+def measure(make_pages, seed, size):
+    for page in make_pages(seed, size):
         for problem in [*misfit_papers(page), *misfit_words(page)]:
-            problems.setdefault(problem, recipe)
+            problems.setdefault(problem, (seed, size))
 
 
 # Puzzle 1002 with 4 sites and 7 groups has the longest banner, and 2**63 - 1 the longest foot.
-for recipe in itertools.product([0, 1, 1002, 2**63 - 1], range(4, 9), range(3, 8)):
-    measure(recipe, pages(*recipe))
+for seed, size in itertools.product([0, 1, 1002, 2**63 - 1], SIZES):
+    measure(pages, seed, size)
 
 # The longest numbers leave the least room for names on the marking page.
-for recipe in itertools.product([0, 2**63 - 20], range(4, 9), [7]):
-    measure(recipe, class_pages(*recipe))
+for seed, sites in itertools.product([0, 2**63 - 20], SITE_COUNTS):
+    measure(class_pages, seed, Size(sites, groups=7))
 
 # The most bees give the longest numbers, and lengthen each foot.
-for site_count in range(4, 9):
-    recipe = (2**63 - 1, site_count, 7, "--bees", "84")
-    measure(recipe, pages(*recipe) + class_pages(*recipe))
+for make_pages, sites in itertools.product([pages, class_pages], SITE_COUNTS):
+    measure(make_pages, 2**63 - 1, Size(sites, groups=7, bees=84))
 
 assert not problems, "".join(f"\n{recipe}: {problem}" for problem, recipe in problems.items())

@@ -17,6 +17,8 @@ import unicodedata
 from concurrent.futures import ThreadPoolExecutor
 from pathlib import Path
 
+from helpers.program import Size, make_class_set, pages_in
+
 FONT = "DejaVu Sans"
 TEXT = re.compile(r'<text x="(\d+)" y="(-?\d+)" font-size="([\d.]+)"[^>]*>([^<]*)</text>')
 
@@ -84,12 +86,7 @@ def awkward_names(characters):
 
 def class_set(seed, names):
     with tempfile.TemporaryDirectory(dir=".") as folder:
-        Path(folder, "list.txt").write_text("\n".join(names), encoding="utf-8")
-        options = ["--class", "list.txt", "--seed", str(seed), "--sites", "4", "--groups", "3"]
-        command = [os.environ["PROGRAM"], *options]
-        printed = subprocess.run(command, cwd=folder, capture_output=True, timeout=60, check=True)
-        paths = printed.stdout.decode().splitlines()[-3:]
-        return [Path(folder, path).read_text(encoding="utf-8") for path in paths]
+        return make_class_set(seed, Size(sites=4, groups=3), names, folder).files()
 
 
 def name_area(text, name):
@@ -104,7 +101,7 @@ def check(seed, names):
     """Returns how far each name's ink reaches up and down from the top of its marking row."""
     *booklets, marking = class_set(seed, names)
     for booklet in booklets:
-        for name, page in zip(names, booklet.split("<svg ")[1:], strict=True):
+        for name, page in zip(names, pages_in(booklet), strict=True):
             left, right, top, bottom = name_area(TEXT.findall(page[page.rindex("<text") :])[0], name)
             assert 0 <= left and right <= PAGE_WIDTH, f"{name!a} runs off the side of its page"
             assert STRIP_TOP <= top, f"{name!a} runs off the top of its page"

@@ -7,6 +7,8 @@ import subprocess
 import sys
 from pathlib import Path
 
+from helpers.program import Size, make_class_set
+
 # The widths are in points.
 PAPERS = {"A4": 595, "Letter": 612}
 
@@ -29,9 +31,7 @@ def printed_widths(path, paper):
     return [round(float(width)) for width in widths]
 
 
-Path("list.txt").write_text("".join(f"Pupil {n}\n" for n in range(40)))
-command = [os.environ["PROGRAM"], "--class", "list.txt", "--seed", "7"]
-paths = subprocess.check_output(command, text=True, timeout=60).splitlines()[-3:]
-for path, count in zip(paths, [40, 40, 1]):
+made = make_class_set(7, Size(sites=6, groups=5), [f"Pupil {n}" for n in range(40)])
+for path, count in zip(made.paths, [40, 40, 1]):
     for paper, width in PAPERS.items():
-        assert printed_widths(Path(path), paper) == [width] * count, (path, paper)
+        assert printed_widths(path, paper) == [width] * count, (path, paper)

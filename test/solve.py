@@ -1,14 +1,14 @@
 #!/usr/bin/env python3
 """Solves the built program's sheets at every size, as a reader would, and marks its keys."""
 import hashlib
-import itertools
 
 from helpers.checking import check
+from helpers.program import SIZES
 
 fingerprint = hashlib.sha256()
-for site_count, group_count in itertools.product(range(4, 9), range(3, 8)):
-    for seed in range(2 if site_count == 8 else 6):
-        sheet = check(seed, site_count, group_count)
+for size in SIZES:
+    for seed in range(2 if size.sites == 8 else 6):
+        sheet = check(seed, size)
         fingerprint.update(repr((sheet.outsider, sheet.ballots)).encode())
 
 # Sheets that have been printed need their keys, so these numbers have to keep their puzzles.

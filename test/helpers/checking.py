@@ -1,10 +1,9 @@
 """Checks every part of a puzzle's sheet and key against what a reader of the sheet works out."""
 import math
-import os
 import re
-import subprocess
 import xml.etree.ElementTree as ElementTree
 
+from .program import make_puzzle
 from .reading import SVG, Sheet, crowned, ends, frame, outlet, parts, read_votes
 from .reading import words, words_beside
 
@@ -177,24 +176,13 @@ def looks(chip):
     return chip.find(SVG + "rect").get("fill"), ElementTree.tostring(chip.find(SVG + "g")[0])
 
 
-def options_for(seed, site_count, group_count, bees=None):
-    options = ["--seed", str(seed), "--sites", str(site_count), "--groups", str(group_count)]
-    return options + (["--bees", str(bees)] if bees else [])
-
-
-def size_in_words(site_count, group_count, bees=None):
-    return f"{site_count} sites · {group_count} groups" + (f" · {bees} bees" if bees else "")
-
-
-def check(seed, site_count, group_count, bees=None):
+def check(seed, size):
     """Makes a puzzle, checks both of its pages and returns its sheet."""
-    options = options_for(seed, site_count, group_count, bees)
-    print(*options)
-    paths = subprocess.check_output([os.environ["PROGRAM"], *options], text=True, timeout=60)
-    page, key = (ElementTree.parse(path).getroot() for path in paths.splitlines())
+    print(seed, size)
+    page, key = (ElementTree.parse(path).getroot() for path in make_puzzle(seed, size))
     sheet = Sheet(page)
-    assert (len(sheet.sites), len(sheet.ballots)) == (site_count, group_count)
-    assert sheet.bees == bees if bees else sheet.bees % 2 == 1
+    assert (len(sheet.sites), len(sheet.ballots)) == (size.sites, size.groups)
+    assert sheet.bees == size.bees if size.bees else sheet.bees % 2 == 1
 
     # The spec's promises.
     assert all(votes != sheet.tally[b, a] for (a, b), votes in sheet.tally.items())
@@ -203,9 +191,9 @@ def check(seed, site_count, group_count, bees=None):
     assert len(won[sheet.outsider]) == 1
 
     # The bracket is as even as it can be, so no seat skips more than the first round.
-    rounds = math.ceil(math.log2(site_count))
+    rounds = math.ceil(math.log2(size.sites))
     assert len({y for _, _, (_, y) in sheet.votes}) == rounds
-    assert len({y for _, y in sheet.seats}) == (1 if site_count == 2**rounds else 2)
+    assert len({y for _, y in sheet.seats}) == (1 if size.sites == 2**rounds else 2)
 
     assert mark_grid(sheet, page) == {("Attic", "Barrel"), ("Barrel", "Attic")}
     assert mark_grid(sheet, key) == set(sheet.tally)
@@ -218,9 +206,9 @@ def check(seed, site_count, group_count, bees=None):
     proofread_key(sheet, key, sum(map(len, won.values())))
     for printed in page, key:
         footer = [text.text for text in printed.findall(SVG + "text")]
-        assert footer == [f"Puzzle {seed} · {size_in_words(site_count, group_count, bees)}"]
+        assert footer == [f"Puzzle {seed} · {size.in_words()}"]
 
     # Someone who goes by the colors or the pictures reads the same sites.
     chips = {(words(chip)[0][0], *looks(chip)) for chip in parts(page, "site") + parts(key, "site")}
-    assert [len(set(values)) for values in zip(*chips)] == [len(chips)] * 3 == [site_count] * 3
+    assert [len(set(values)) for values in zip(*chips)] == [len(chips)] * 3 == [size.sites] * 3
     return sheet
