@@ -6,17 +6,16 @@ Chromium measures their ink in that font, with its ligatures, joined forms and p
 import html
 import itertools
 import json
-import os
 import random
 import re
 import shutil
 import subprocess
-import sys
 import tempfile
 import unicodedata
 from concurrent.futures import ThreadPoolExecutor
 from pathlib import Path
 
+from helpers import chromium
 from helpers.program import Size, make_class_set, pages_in
 
 FONT = "DejaVu Sans"
@@ -53,9 +52,8 @@ def ink(names):
     """
     data = f"const [font, names] = {json.dumps([FONT, names])};".replace("<", r"\u003c")
     Path("ink.html").write_text(f"<body><script>{data}{script}</script>")
-    options = ["--headless", "--no-sandbox", "--user-data-dir=profile", "--dump-dom", "ink.html"]
-    page = subprocess.run(["chromium", *options], capture_output=True, timeout=300, check=True)
-    reaches = json.loads(re.search(rb"<body>(.*)</body>", page.stdout)[1])
+    page = chromium.run("--dump-dom", "ink.html", timeout=300)
+    reaches = json.loads(re.search(rb"<body>(.*)</body>", page)[1])
     return {name: [n / 1000 for n in reach] for name, reach in zip(names, reaches, strict=True)}
 
 
@@ -102,7 +100,8 @@ def check(seed, names):
     *booklets, marking = class_set(seed, names)
     for booklet in booklets:
         for name, page in zip(names, pages_in(booklet), strict=True):
-            left, right, top, bottom = name_area(TEXT.findall(page[page.rindex("<text") :])[0], name)
+            [text] = TEXT.findall(page[page.rindex("<text") :])
+            left, right, top, bottom = name_area(text, name)
             assert 0 <= left and right <= PAGE_WIDTH, f"{name!a} runs off the side of its page"
             assert STRIP_TOP <= top, f"{name!a} runs off the top of its page"
             assert bottom <= TITLE_TOP, f"{name!a} runs into the title"
@@ -118,9 +117,9 @@ def check(seed, names):
     return heights
 
 
-if not (shutil.which("chromium") and shutil.which("fc-list") and font_characters()):
-    Path(os.environ["SKIP_FILE"]).write_text(f"Chromium or {FONT} isn't installed")
-    sys.exit()
+chromium.skip_if_missing()
+if not (shutil.which("fc-list") and font_characters()):
+    chromium.skip_script(f"{FONT} isn't installed")
 
 NAMES = awkward_names(font_characters())
 INK = ink(NAMES)

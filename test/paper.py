@@ -1,20 +1,13 @@
 #!/usr/bin/env python3
 """Prints a class set in Chromium, and counts the sheets of paper that each file takes."""
-import os
 import re
-import shutil
-import subprocess
-import sys
 from pathlib import Path
 
+from helpers import chromium
 from helpers.program import Size, make_class_set
 
 # The widths are in points.
 PAPERS = {"A4": 595, "Letter": 612}
-
-if not shutil.which("chromium"):
-    Path(os.environ["SKIP_FILE"]).write_text("Chromium isn't installed")
-    sys.exit()
 
 
 def printed_widths(path, paper):
@@ -25,12 +18,12 @@ def printed_widths(path, paper):
     end = "</head>" if path.suffix == ".html" else "</svg>"
     copy.write_text(source.replace(end, request + end), encoding="utf-8")
 
-    options = ["--headless", "--no-sandbox", "--user-data-dir=profile", f"--print-to-pdf={pdf}"]
-    subprocess.run(["chromium", *options, copy], capture_output=True, timeout=120, check=True)
+    chromium.run(f"--print-to-pdf={pdf}", copy, timeout=120)
     widths = re.findall(rb"/MediaBox \[0 0 ([\d.]+)", pdf.read_bytes())
     return [round(float(width)) for width in widths]
 
 
+chromium.skip_if_missing()
 made = make_class_set(7, Size(sites=6, groups=5), [f"Pupil {n}" for n in range(40)])
 for path, count in zip(made.paths, [40, 40, 1]):
     for paper, width in PAPERS.items():
