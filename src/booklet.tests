@@ -1,6 +1,7 @@
 import ./deal { deal }
-import ./invent { Recipe, invent }
+import ./invent { invent }
 import ./printed { texts }
+import ./recipe { Recipe }
 
 const first = Recipe { seed: 34, site_count: 5, group_count: 4 }
 

@@ -3,8 +3,9 @@ import ./bracket {
   champion_of, differs_only_by_swaps, distinct_brackets, has_each_bracket_once, is_same_bracket,
 }
 import ./contests { same_contests_is_same_bracket }
-import ./invent { Recipe, has_right_total, invent }
+import ./invent { has_right_total, invent }
 import ./puzzle { Puzzle }
+import ./recipe { Recipe }
 import ./swarm { Site, SiteCount, first_sites, has_each_site_once }
 
 pub type Pupil { pub readonly name: Text, pub readonly recipe: Recipe, pub readonly puzzle: Puzzle }

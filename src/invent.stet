@@ -2,28 +2,10 @@
 import random
 import ./bracket { brackets_won_by, champion_of, distinct_brackets, seating_all_the_sites }
 import ./puzzle { Puzzle }
-import ./sizes { GroupCount, are_allowed_sizes, fewest_bees, group_sizes, most_bees, sharings }
+import ./recipe { Recipe }
+import ./sizes { are_allowed_sizes, group_sizes, sharings }
 import ./swarm { Group, GroupSize, Site, SiteCount, Swarm, first_sites }
 import ./swarm { bees_preferring, bees_ranking_first, has_each_site_once, leads_alone }
-
-// The same recipe always gives the same puzzle.
-pub data Recipe {
-  seed: Int,
-  site_count: SiteCount,
-  group_count: GroupCount,
-  bee_count: Int? = none,  // none leaves the total to chance
-} where bee_count is not some(bees) or fewest_bees(group_count) <= bees <= most_bees(group_count)
-
-// These two give all of a recipe but its number, for a file's name and for a page's foot.
-pub fn Recipe.size_code(self) -> Text {
-  bees = if @bee_count is some(count) { "x{count}" } else { "" }
-  "{@site_count}x{@group_count}{bees}"
-}
-
-pub fn Recipe.size_in_words(self) -> Text {
-  bees = if @bee_count is some(count) { " · {count} bees" } else { "" }
-  "{@site_count} sites · {@group_count} groups{bees}"
-}
 
 // There are as many bees as were asked for, or else an odd number.
 pub spec fn has_right_total(groups: [Group], recipe: Recipe) -> Bool {

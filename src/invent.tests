@@ -1,4 +1,5 @@
 import ./sites
+import ./sizes { GroupCount, fewest_bees, most_bees }
 
 fn expect_good_puzzle(recipe: Recipe) {
   puzzle = invent(recipe)

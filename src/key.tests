@@ -1,5 +1,6 @@
-import ./invent { Recipe, invent }
+import ./invent { invent }
 import ./printed { texts }
+import ./recipe { Recipe }
 import ./samples { nine_bees }
 import ./sheet { sheet }
 

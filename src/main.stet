@@ -4,9 +4,10 @@ import file_details
 import io
 import ./booklet
 import ./deal { Pupil, bracket_count, deal }
-import ./invent { Recipe, invent }
+import ./invent { invent }
 import ./key { key }
 import ./marking { gradebook_line, marking_page }
+import ./recipe { Recipe }
 import ./roster
 import ./saved_set { SetFile }
 import ./sheet { sheet }

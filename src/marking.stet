@@ -1,10 +1,10 @@
 // Who has which puzzle, and its answer: as a page to mark from, and as lines for a gradebook.
 import markup
 import ./deal { Pupil }
-import ./invent { Recipe }
 import ./lettering { font_to_fit, name_text }
 import ./notation { written }
 import ./page { Figure, Page, Section, content_width }
+import ./recipe { Recipe }
 import ./roster { max_pupils }
 import ./sites
 import ./svg { Font, Rect }

@@ -1,5 +1,6 @@
 import ./bracket { differs_only_by_swaps, distinct_brackets }
-import ./invent { Recipe, invent }
+import ./invent { invent }
+import ./recipe { Recipe }
 import ./samples { shuffled_swarm }
 import ./swarm { SiteCount }
 

@@ -1,8 +1,8 @@
 // The frame that every page shares: a title, a banner, some sections and a footer.
 import markup
 import ./art
-import ./invent { Recipe }
 import ./lettering { font_to_fit, name_text }
+import ./recipe { Recipe }
 import ./svg { Font, Rect }
 
 // At about 182 by 245 mm, a page fits on both A4 and Letter paper, with half-inch margins. So

@@ -1,7 +1,7 @@
 import ./booklet
 import ./deal { deal }
-import ./invent { Recipe }
 import ./marking { marking_page }
+import ./recipe { Recipe }
 import ./roster
 
 const first = Recipe { seed: 7, site_count: 4, group_count: 3 }

@@ -1,5 +1,5 @@
-import ./invent { Recipe }
 import ./printed { texts, texts_of }
+import ./recipe { Recipe }
 import ./samples { nine_bees }
 
 fn sample_sheet(outsider: Site) -> Text {
