@@ -6,13 +6,13 @@ import ./sheet { sheet }
 
 pub fn sheets(pupils: [Pupil]) -> Text {
   bound("Sheets: Rig the Order of Voting", pupils.map(pupil => {
-    sheet(pupil.puzzle.swarm, pupil.puzzle.outsider).with_name(pupil.recipe, pupil.name)
+    sheet(pupil.puzzle.swarm, pupil.puzzle.outsider).render(pupil.recipe.foot(), pupil.name)
   }))
 }
 
 pub fn keys(pupils: [Pupil]) -> Text {
   bound("Keys: Rig the Order of Voting", pupils.map(pupil => {
-    key(pupil.puzzle).with_name(pupil.recipe, pupil.name)
+    key(pupil.puzzle).render(pupil.recipe.foot(), pupil.name)
   }))
 }
 

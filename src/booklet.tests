@@ -11,9 +11,9 @@ test "each page has the words that its number makes alone, and its pupil's name"
   for (name, seed) in [("Dev", 34), ("Ada", 35), ("Cleo", 36), ("Ben", 38)] {
     recipe = Recipe { ..first, seed }
     puzzle = invent(recipe)
-    sheet_words.append(texts(sheet(puzzle.swarm, puzzle.outsider).to_svg(recipe)))
+    sheet_words.append(texts(sheet(puzzle.swarm, puzzle.outsider).render(recipe.foot()).xml()))
     sheet_words.push(name)
-    key_words.append(texts(key(puzzle).to_svg(recipe)))
+    key_words.append(texts(key(puzzle).render(recipe.foot()).xml()))
     key_words.push(name)
   }
 

@@ -16,7 +16,7 @@ fn champions(page: Str) -> List<Text> {
 
 test "the key shows the outsider winning, and then the favorite" {
   puzzle = Puzzle.of(nine_bees(), 3, [0, 1, 2, 3])
-  page = key(puzzle).to_svg(Recipe { seed: 7, site_count: 4, group_count: 3 })
+  page = key(puzzle).render("A foot").xml()
   expect texts(page).has("The Dovecote wins just 1 of the 3 brackets.")
   expect texts(page).has("Now the Attic wins. It has the most first choices, with 4.")
   expect champions(page) == ["Dovecote", "Attic"]
@@ -26,6 +26,6 @@ test "at every size, both pages fit and crown the outsider" {
   recipe = Recipe { seed: 2, site_count: each(4..=8), group_count: each(3, 7) }
   puzzle = invent(recipe)
   outsider = sites.name(puzzle.outsider)
-  expect champions(sheet(puzzle.swarm, puzzle.outsider).to_svg(recipe)) == [outsider]
-  expect champions(key(puzzle).to_svg(recipe))[0] == outsider
+  expect champions(sheet(puzzle.swarm, puzzle.outsider).render(recipe.foot()).xml()) == [outsider]
+  expect champions(key(puzzle).render(recipe.foot()).xml())[0] == outsider
 }

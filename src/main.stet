@@ -62,8 +62,8 @@ fn save_puzzle(recipe: Recipe, folder: Path) {
   stem = "bees-{recipe.seed}-{recipe.size_code()}"
   sheet_path: Path = "{folder}/{stem}-sheet.svg"
   key_path: Path = "{folder}/{stem}-key.svg"
-  io.save(sheet_path, sheet(puzzle.swarm, puzzle.outsider).to_svg(recipe))
-  io.save(key_path, key(puzzle).to_svg(recipe))
+  io.save(sheet_path, sheet(puzzle.swarm, puzzle.outsider).render(recipe.foot()).xml())
+  io.save(key_path, key(puzzle).render(recipe.foot()).xml())
   Console.print("{sheet_path}\n{key_path}")
 }
 

@@ -49,7 +49,7 @@ pub fn marking_page(pupils: [Pupil], first: Recipe) -> Text {
     ],
   }
 
-  marking.to_svg_with_foot("Class set · seed {first.seed} · {first.size_in_words()}")
+  marking.render("Class set · seed {first.seed} · {first.size_in_words()}").xml()
 }
 
 fn figure(rows: [Row]) -> Figure {

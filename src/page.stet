@@ -2,7 +2,6 @@
 import markup
 import ./art
 import ./lettering { font_to_fit, name_text }
-import ./recipe { Recipe }
 import ./svg { Font, Rect }
 
 // At about 182 by 245 mm, a page fits on both A4 and Letter paper, with half-inch margins. So
@@ -15,6 +14,12 @@ const margin = 20
 const sections_top = 132
 const sections_bottom = 994
 const heading_height = 28
+
+// The name's strip is above the page's top, which is at 0. A tall name may reach from the top of
+// the strip to a little below it, since there's a gap above the title.
+const name_font_size = 18
+const name_height = 32
+const name_middle = -name_strip_height + name_height / 2
 
 pub const content_width = page_width - 2 * margin
 
@@ -30,18 +35,14 @@ pub data Page {
   sections: List<Section>,
 }
 
-pub fn Page.to_svg(self, recipe: Recipe) -> Text { @to_svg_with_foot(label(recipe)) }
-pub fn Page.to_svg_with_foot(self, foot: Str) -> Text { @framed(0, @contents(foot)).xml() }
-
-// The page that `to_svg` makes, with the name on a strip of its own above it.
-pub fn Page.with_name(self, recipe: Recipe, name: Str) -> Html {
-  middle = -12
-  font = font_to_fit(name, content_width, 2 * (name_strip_height + middle), 18)
-  name_line = name_text(margin, middle, name, font)
-  @framed(-name_strip_height, Html.join([@contents(label(recipe)), name_line]))
+// Draws the page as SVG. A pupil's name goes on a strip of its own above it. Call `xml()` on the
+// result if it's to be a file by itself.
+pub fn Page.render(self, foot: Str, name: Str? = none) -> Html {
+  pupil = name else return @framed(0, @contents(foot))
+  font = font_to_fit(pupil, content_width, name_height, name_font_size)
+  name_line = name_text(margin, name_middle, pupil, font)
+  @framed(-name_strip_height, Html.join([@contents(foot), name_line]))
 }
-
-fn label(recipe: Recipe) -> Text { "Puzzle {recipe.seed} · {recipe.size_in_words()}" }
 
 // Shows the drawing from the height `top` down to the foot of the page.
 fn Page.framed(self, top: Int, drawing: Html) -> Html {

@@ -20,3 +20,5 @@ pub fn Recipe.size_in_words(self) -> Text {
   bees = if @bee_count is some(count) { " · {count} bees" } else { "" }
   "{@site_count} sites · {@group_count} groups{bees}"
 }
+
+pub fn Recipe.foot(self) -> Text { "Puzzle {@seed} · {@size_in_words()}" }

@@ -1,10 +1,7 @@
 import ./printed { texts, texts_of }
-import ./recipe { Recipe }
 import ./samples { nine_bees }
 
-fn sample_sheet(outsider: Site) -> Text {
-  sheet(nine_bees(), outsider).to_svg(Recipe { seed: 7, site_count: 4, group_count: 3 })
-}
+fn sample_sheet(outsider: Site) -> Text { sheet(nine_bees(), outsider).render("A foot").xml() }
 
 test "the sheet names the outsider, and says how few bees want it" {
   expect texts(sample_sheet(3)).has("Make the Dovecote win.")
