@@ -5,7 +5,7 @@ import ./puzzle { Puzzle }
 import ./recipe { Recipe }
 import ./sizes { are_allowed_sizes, group_sizes, sharings }
 import ./swarm { Group, GroupSize, Site, SiteCount, Swarm, first_sites }
-import ./swarm { bees_preferring, bees_ranking_first, has_each_site_once, leads_alone }
+import ./swarm { bees_preferring, bees_ranking_first }
 
 // There are as many bees as were asked for, or else an odd number.
 pub spec fn has_right_total(groups: [Group], recipe: Recipe) -> Bool {
@@ -22,12 +22,6 @@ pub spec fn are_small_and_varied(groups: [Group]) -> Bool {
   }
 }
 
-pub spec fn can_win(swarm: Swarm, site: Site) -> Bool {
-  any seats: List<Site> {
-    has_each_site_once(seats, swarm.site_count) and champion_of(swarm.groups, seats) == site
-  }
-}
-
 pub fn invent(recipe: Recipe) -> Puzzle {
   claim result.swarm.site_count == recipe.site_count
   claim result.swarm.groups.size == recipe.group_count
@@ -40,13 +34,9 @@ pub fn invent(recipe: Recipe) -> Puzzle {
       >= bees_ranking_first(result.swarm.groups, result.outsider)
   }
 
-  // There's a favorite, which beats the outsider head to head, and wins some bracket.
-  claim any favorite: Site {
-    leads_alone(result.swarm, favorite)
-      and bees_preferring(result.swarm.groups, favorite, result.outsider)
-        > bees_preferring(result.swarm.groups, result.outsider, favorite)
-      and can_win(result.swarm, favorite)
-  }
+  // The favorite beats the outsider head to head.
+  claim bees_preferring(result.swarm.groups, result.favorite, result.outsider)
+    > bees_preferring(result.swarm.groups, result.outsider, result.favorite)
 
   var rng = random.new(recipe.seed)
   brackets = distinct_brackets(first_sites(recipe.site_count))
@@ -70,14 +60,11 @@ pub fn invent(recipe: Recipe) -> Puzzle {
     for outsider in swarm.sites() {
       if not is_long_shot(swarm, outsider, favorite) { continue }
       [answer] = brackets_won_by(swarm, outsider, brackets) else continue
-
-      // The key shows such a bracket beside the answer, to make the teacher's point.
       [other_order, ..] = brackets_won_by(swarm, favorite, brackets) else continue
       prove brackets.has(other_order) and champion_of(swarm.groups, other_order) == favorite
       proof seating_all_the_sites(other_order, first_sites(recipe.site_count), recipe.site_count)
-      prove can_win(swarm, favorite)
 
-      return Puzzle.of(swarm, outsider, answer) catch flaw {
+      return Puzzle.of(swarm, outsider, answer, favorite, other_order) catch flaw {
         panic("the search proposed a flawed puzzle: {flaw}")
       }
     }

@@ -19,7 +19,8 @@ fn expect_good_puzzle(recipe: Recipe) {
   favorite = swarm.favorite() else panic("no site leads alone")
   expect swarm.beats(favorite, outsider)
   expect swarm.first_choices(outsider) == swarm.sites().map(site => swarm.first_choices(site)).min()
-  expect not brackets_won_by(swarm, favorite, distinct_brackets(swarm.sites())).is_empty()
+  expect puzzle.favorite == favorite
+  expect brackets_won_by(swarm, favorite, distinct_brackets(swarm.sites())).has(puzzle.other_order)
 }
 
 test "there's a puzzle of every size" {

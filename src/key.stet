@@ -1,5 +1,5 @@
 // The teacher's page.
-import ./bracket { brackets_won_by, distinct_brackets }
+import ./bracket { distinct_brackets }
 import ./diagram
 import ./grid
 import ./page { Page, Section }
@@ -9,10 +9,6 @@ import ./sites
 pub fn key(puzzle: Puzzle) -> Page {
   swarm = puzzle.swarm
   brackets = distinct_brackets(swarm.sites())
-  favorite = swarm.favorite() else panic("an invented puzzle has a favorite")
-  [other_order, ..] = brackets_won_by(swarm, favorite, brackets) else {
-    panic("an invented puzzle's favorite wins some bracket")
-  }
 
   Page {
     title: "Key: Rig the Order of Voting",
@@ -32,8 +28,8 @@ pub fn key(puzzle: Puzzle) -> Page {
       },
       Section {
         heading: "The same bees, in another order",
-        hint: "Now the {sites.name(favorite)} wins. It has the most first choices, with {swarm.first_choices(favorite)}.",
-        figure: diagram.played(swarm, other_order),
+        hint: "Now the {sites.name(puzzle.favorite)} wins. It has the most first choices, with {swarm.first_choices(puzzle.favorite)}.",
+        figure: diagram.played(swarm, puzzle.other_order),
       },
     ],
   }

@@ -15,7 +15,7 @@ fn champions(page: Str) -> List<Text> {
 }
 
 test "the key shows the outsider winning, and then the favorite" {
-  puzzle = Puzzle.of(nine_bees(), 3, [0, 1, 2, 3])
+  puzzle = Puzzle.of(nine_bees(), 3, [0, 1, 2, 3], favorite: 0, other_order: [0, 2, 1, 3])
   page = key(puzzle).render("A foot").xml()
   expect texts(page).has("The Dovecote wins just 1 of the 3 brackets.")
   expect texts(page).has("Now the Attic wins. It has the most first choices, with 4.")

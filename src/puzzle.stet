@@ -1,17 +1,21 @@
-// A puzzle that keeps the spec's promises. Only `Puzzle.of` can make one, so the search that
-// proposes puzzles needs no proof of its own.
+// A puzzle that keeps the spec's promises. Only `Puzzle.of` can make one, and it checks them. What
+// else the search guarantees, such as the groups' sizes, is in the claims of `invent`.
 import ./bracket { champion, champion_of, differs_only_by_swaps, is_same_bracket }
 import ./bracket {
   has_each_bracket_once, is_drawn_from, seating_all_the_sites, swaps_keep_the_champion,
   times_listed,
 }
 import ./contests { has_same_contests, same_contests_is_same_bracket }
-import ./swarm { Site, Swarm, bees_ranking_first, has_each_site_once, lists_each_site_once }
+import ./swarm {
+  Site, Swarm, bees_ranking_first, has_each_site_once, leads_alone, lists_each_site_once,
+}
 
 pub type Puzzle {
   pub readonly swarm: Swarm,
   pub readonly outsider: Site,  // the site that the reader has to make win
   pub readonly answer: List<Site>,
+  pub readonly favorite: Site,
+  pub readonly other_order: List<Site>,  // the key shows it beside the answer, for contrast
 }
   claim has_each_site_once(@answer, @swarm.site_count)
   claim champion_of(@swarm.groups, @answer) == @outsider
@@ -20,6 +24,14 @@ pub type Puzzle {
     rival < @swarm.site_count
       and bees_ranking_first(@swarm.groups, rival) > bees_ranking_first(@swarm.groups, @outsider)
   }
+  claim crowns_the_favorite(@swarm, @favorite, @other_order)
+
+// That site has more first choices than any other, and it wins that bracket.
+pub spec fn crowns_the_favorite(swarm: Swarm, favorite: Site, seats: [Site]) -> Bool {
+  leads_alone(swarm, favorite)
+    and has_each_site_once(seats, swarm.site_count)
+    and champion_of(swarm.groups, seats) == favorite
+}
 
 // Of the brackets that begin with `seated`, the outsider wins none but `answer` and its swaps.
 pub spec fn wins_only_by(swarm: Swarm, outsider: Site, answer: [Site], seated: [Site]) -> Bool {
@@ -63,19 +75,40 @@ pub proof fn the_outsider_wins_just_one(puzzle: Puzzle, brackets: [List<Site>]) 
 
 pub type Flaw = bad_seating | outsider_loses | outsider_leads | second_answer
 
-pub fn Puzzle.of(swarm: Swarm, outsider: Site, answer: [Site]) -> Puzzle {
+pub spec fn is_sound(swarm: Swarm, outsider: Site, answer: [Site]) -> Bool {
+  has_each_site_once(answer, swarm.site_count)
+    and champion_of(swarm.groups, answer) == outsider
+    and wins_only_by(swarm, outsider, answer, [])
+    and any rival in 0..swarm.site_count {
+      bees_ranking_first(swarm.groups, rival) > bees_ranking_first(swarm.groups, outsider)
+    }
+}
+
+pub fn Puzzle.of(
+  swarm: Swarm,
+  outsider: Site,
+  answer: [Site],
+  favorite: Site,
+  other_order: [Site],
+) -> Puzzle {
+  proved require crowns_the_favorite(swarm, favorite, other_order)
   claim if succeeds {
-    result.swarm == swarm and result.outsider == outsider and result.answer == answer
+    result.swarm == swarm
+      and result.outsider == outsider
+      and result.answer == answer
+      and result.favorite == favorite
+      and result.other_order == other_order
   }
 
   // A sound puzzle is never refused.
-  claim succeeds
-    == (has_each_site_once(answer, swarm.site_count)
-      and champion_of(swarm.groups, answer) == outsider
-      and wins_only_by(swarm, outsider, answer, [])
-      and any rival in 0..swarm.site_count {
-        bees_ranking_first(swarm.groups, rival) > bees_ranking_first(swarm.groups, outsider)
-      })
+  claim succeeds == is_sound(swarm, outsider, answer)
+
+  check_sound(swarm, outsider, answer)
+  Puzzle { swarm, outsider, answer, favorite, other_order }
+}
+
+fn check_sound(swarm: Swarm, outsider: Site, answer: [Site]) {
+  claim succeeds == is_sound(swarm, outsider, answer)
 
   if not lists_each_site_once(answer, swarm.site_count) { fail Flaw.bad_seating }
   if champion(swarm, answer) != outsider { fail Flaw.outsider_loses }
@@ -84,8 +117,6 @@ pub fn Puzzle.of(swarm: Swarm, outsider: Site, answer: [Site]) -> Puzzle {
   }
 
   if has_second_answer(swarm, outsider, answer, []) { fail Flaw.second_answer }
-
-  Puzzle { swarm, outsider, answer }
 }
 
 // Tries every way to fill the remaining seats, which is 40,320 at most. It doesn't use

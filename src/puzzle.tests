@@ -4,17 +4,17 @@ import ./swarm { Group }
 
 test "a sound puzzle is accepted, whichever way its answer is swapped" {
   answer: List<Site> = each([0, 1, 2, 3], [3, 2, 1, 0], [1, 0, 2, 3])
-  expect Puzzle.of(nine_bees(), 3, answer).answer == answer
+  expect Puzzle.of(nine_bees(), 3, answer, favorite: 0, other_order: [0, 2, 1, 3]).answer == answer
 }
 
 test "an answer has to seat each site once, and has to work" {
-  expect Puzzle.of(nine_bees(), 3, []) fails :bad_seating
-  expect Puzzle.of(nine_bees(), 3, [1, 1, 2, 3]) fails :bad_seating
-  expect Puzzle.of(nine_bees(), 3, [0, 2, 1, 3]) fails :outsider_loses
+  expect check_sound(nine_bees(), 3, []) fails :bad_seating
+  expect check_sound(nine_bees(), 3, [1, 1, 2, 3]) fails :bad_seating
+  expect check_sound(nine_bees(), 3, [0, 2, 1, 3]) fails :outsider_loses
 }
 
 test "the site with the most first choices is no outsider" {
-  expect Puzzle.of(nine_bees(), 0, [0, 2, 1, 3]) fails :outsider_leads
+  expect check_sound(nine_bees(), 0, [0, 2, 1, 3]) fails :outsider_leads
 }
 
 test "nor is a site that shares the most first choices" {
@@ -24,7 +24,7 @@ test "nor is a site that shares the most first choices" {
     Group { size: 3, ranking: [1, 0, 3, 2] },
   ]
   bees = Swarm.of(4, groups) else panic("the sample is valid")
-  expect Puzzle.of(bees, 3, [0, 1, 2, 3]) fails :outsider_leads
+  expect check_sound(bees, 3, [0, 1, 2, 3]) fails :outsider_leads
 }
 
 test "a winning bracket is accepted just when it's the only one" {
@@ -34,7 +34,7 @@ test "a winning bracket is accepted just when it's the only one" {
     if bees.sites().all(rival => bees.first_choices(rival) <= bees.first_choices(site)) { continue }
 
     wins = brackets.filter(seats => champion(bees, seats) == site)
-    if wins.size == 1 { expect Puzzle.of(bees, site, wins[0]).outsider == site }
-    if wins.size > 1 { expect Puzzle.of(bees, site, wins[0]) fails :second_answer }
+    if wins.size == 1 { expect check_sound(bees, site, wins[0]) succeeds }
+    if wins.size > 1 { expect check_sound(bees, site, wins[0]) fails :second_answer }
   }
 }
