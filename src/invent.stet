@@ -1,4 +1,7 @@
 // Draws swarms at random until one of them makes a good puzzle.
+//
+// The order of the random draws is fixed for good. A printed sheet's key is made again from its
+// recipe, and adding, dropping or moving a draw would give that recipe another puzzle.
 import random
 import ./bracket { brackets_won_by, champion_of, distinct_brackets, seating_all_the_sites }
 import ./puzzle { Puzzle }
@@ -40,22 +43,9 @@ pub fn invent(recipe: Recipe) -> Puzzle {
 
   var rng = random.new(recipe.seed)
   brackets = distinct_brackets(first_sites(recipe.site_count))
-  choices = recipe.bee_count.map(bees => sharings(bees, recipe.group_count))
+  sizing = Sizing.of(recipe)
   loop {
-    // The sizes are drawn afresh each time, since some have no puzzle, as when one group outvotes
-    // all the rest.
-    sizes = if choices is some(listed) {
-      draw_sharing(edit rng, listed)
-    } else {
-      rng.sample(group_sizes, recipe.group_count)
-    }
-
-    groups = draw_groups(edit rng, recipe.site_count, sizes) else continue
-
-    // An even total has to be passed over only now, or the old numbers would get other puzzles.
-    if recipe.bee_count is none and sizes.sum(size => Int(size)) % 2 == 0 { continue }
-
-    swarm = Swarm.of(recipe.site_count, groups) else continue
+    swarm = draw_swarm(edit rng, recipe, sizing) else continue
     favorite = swarm.favorite() else continue
     for outsider in swarm.sites() {
       if not is_long_shot(swarm, outsider, favorite) { continue }
@@ -67,6 +57,52 @@ pub fn invent(recipe: Recipe) -> Puzzle {
       return Puzzle.of(swarm, outsider, answer, favorite, other_order) catch flaw {
         panic("the search proposed a flawed puzzle: {flaw}")
       }
+    }
+  }
+}
+
+// The groups' sizes are either left to chance, or one of the ways to share a given total.
+type Sizing = any_odd_total | one_of(List<List<GroupSize>>)
+
+fn Sizing.of(recipe: Recipe) -> Sizing {
+  claim suits(result, recipe)
+
+  bees = recipe.bee_count else return :any_odd_total
+  :one_of(sharings(bees, recipe.group_count))
+}
+
+spec fn suits(sizing: Sizing, recipe: Recipe) -> Bool {
+  match sizing {
+    :any_odd_total => recipe.bee_count is none
+    :one_of(listed) => recipe.bee_count is some(bees) and every sizes in listed {
+      are_allowed_sizes(sizes, recipe.group_count) and sizes.sum() == bees
+    }
+  }
+}
+
+// Returns none if this draw won't do. Each draw has new sizes, since some have no puzzle, as when
+// one group outvotes all the rest.
+fn draw_swarm(edit rng: random.Rng, recipe: Recipe, sizing: Sizing) -> Swarm? {
+  proved require suits(sizing, recipe)
+  claim if result is some(swarm) {
+    swarm.site_count == recipe.site_count
+      and swarm.groups.size == recipe.group_count
+      and are_small_and_varied(swarm.groups)
+      and has_right_total(swarm.groups, recipe)
+  }
+
+  match sizing {
+    :one_of(listed) => {
+      sizes = draw_sharing(edit rng, listed)
+      Swarm.of(recipe.site_count, try draw_groups(edit rng, recipe.site_count, sizes))
+    }
+    :any_odd_total => {
+      sizes = rng.sample(group_sizes, recipe.group_count)
+      groups = try draw_groups(edit rng, recipe.site_count, sizes)
+
+      // Testing this before the rankings are drawn would change the order of the draws.
+      if sizes.sum(size => Int(size)) % 2 == 0 { return none }
+      Swarm.of(recipe.site_count, groups)
     }
   }
 }
