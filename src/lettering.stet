@@ -1,16 +1,7 @@
 // Sizes a pupil's name to its room. The browser chooses the font, so sizes are overestimated.
 // test/names.py checks the estimates against every character of DejaVu Sans.
-import markup
 import unicode
-import ./roster
 import ./svg { Font }
-
-// Earlier releases printed a spreadsheet's quotes, so a name whose quotes are meant is marked as
-// such, for saved_set to tell the two apart.
-pub fn name_text(x: Int, y: Int, name: Str, font: Font) -> Html {
-  text = svg.text(x, y, name, font)
-  if roster.name_on(name) == name { text } else { svg.group("verbatim", [text]) }
-}
 
 // Returns a font of the size `largest`, or a smaller one if the name might not fit in a room of
 // that width and height.

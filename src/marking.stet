@@ -1,9 +1,10 @@
 // Who has which puzzle, and its answer: as a page to mark from, and as lines for a gradebook.
 import markup
 import ./deal { Pupil }
-import ./lettering { font_to_fit, name_text }
+import ./lettering { font_to_fit }
 import ./notation { written }
 import ./page { Figure, Page, Section, content_width }
+import ./pupil_name
 import ./recipe { Recipe }
 import ./roster { max_pupils }
 import ./sites
@@ -62,26 +63,28 @@ fn figure(rows: [Row]) -> Figure {
   name_room = number_x - column_gap - padding
 
   bold = Font { size: font_size, weight: :bold }
-  var parts: List<Html> = [svg.group("columns", cells(headings, 0, number_x, bold, bold))]
+  name_heading = svg.text(padding, row_height / 2, headings.name, bold)
+  other_headings = other_cells(headings, number_x, row_height / 2, bold)
+  var parts: List<Html> = [svg.group("columns", [name_heading, other_headings])]
   for at, row in rows {
     y = (at + 1) * row_height
     fill = if at % 2 == 0 { svg.wax } else { svg.white }
     stripe = svg.box(Rect { x: 0, y, width: content_width, height: row_height }, fill)
     name_font = font_to_fit(row.name, name_room, row_height, font_size)
-    words = cells(row, y, number_x, name_font, Font { size: font_size })
-    parts.push(svg.group("pupil", [stripe, Html.join(words)]))
+    name = pupil_name.drawn(padding, y + row_height / 2, row.name, name_font)
+    others = other_cells(row, number_x, y + row_height / 2, Font { size: font_size })
+    parts.push(svg.group("pupil", [stripe, name, others]))
   }
 
   // A small class takes a full one's room, so that its rows begin at the top of the page.
   Figure { height: (max_pupils + 1) * row_height, drawing: svg.group("pupils", parts) }
 }
 
-fn cells(row: Row, top: Int, number_x: Int, name_font: Font, font: Font) -> List<Html> {
-  y = top + row_height / 2
-  [
-    name_text(padding, y, row.name, name_font),
+// Draws all of a row but its name.
+fn other_cells(row: Row, number_x: Int, y: Int, font: Font) -> Html {
+  Html.join([
     svg.text(number_x, y, row.number, font),
     svg.text(site_x, y, row.site, font),
     svg.text(answer_x, y, row.answer, font),
-  ]
+  ])
 }

@@ -1,7 +1,8 @@
 // The frame that every page shares: a title, a banner, some sections and a footer.
 import markup
 import ./art
-import ./lettering { font_to_fit, name_text }
+import ./lettering { font_to_fit }
+import ./pupil_name
 import ./svg { Font, Rect }
 
 // At about 182 by 245 mm, a page fits on both A4 and Letter paper, with half-inch margins. So
@@ -40,7 +41,7 @@ pub data Page {
 pub fn Page.render(self, foot: Str, name: Str? = none) -> Html {
   pupil = name else return @framed(0, @contents(foot))
   font = font_to_fit(pupil, content_width, name_height, name_font_size)
-  name_line = name_text(margin, name_middle, pupil, font)
+  name_line = pupil_name.drawn(margin, name_middle, pupil, font)
   @framed(-name_strip_height, Html.join([@contents(foot), name_line]))
 }
 

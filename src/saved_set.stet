@@ -3,7 +3,7 @@
 import html
 import markup
 import ./deal { Pupil }
-import ./roster
+import ./pupil_name
 
 pub type SetFile = sheets | keys | marking
 
@@ -53,7 +53,7 @@ fn booklet_entries(text: Str, kind: Str) -> List<Entry>? {
   for page in (try pages).split_text("<svg ") {
     [.., foot, name] = texts(page) else return none
     (number, size) = (try foot.strip_prefix("Puzzle ")).cut_text(" · ")
-    found.push(Entry { name: name_today(name, page), number, size: try size })
+    found.push(Entry { name: pupil_name.read_back(name, page), number, size: try size })
   }
 
   found
@@ -68,16 +68,10 @@ fn marking_entries(text: Str) -> List<Entry>? {
   var found = List<Entry>()
   for row in text.split_text(`<g class="pupil">`).list()[1..] {
     [name, number, ..] = texts(row) else return none
-    found.push(Entry { name: name_today(name, row), number, size })
+    found.push(Entry { name: pupil_name.read_back(name, row), number, size })
   }
 
   found
-}
-
-// Earlier releases printed quotes and invisible characters that are now tidied away. It's still the
-// same pupil, so their list has to go on working.
-fn name_today(printed: Str, drawing: Str) -> Text {
-  if drawing.contains(`<g class="verbatim">`) { printed } else { roster.name_on(printed) }
 }
 
 // Each piece of text has a line of the file to itself.

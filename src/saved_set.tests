@@ -48,3 +48,9 @@ test "a name that's meant to be in quotes isn't the same pupil as one without th
   expect not may_follow(file, ["Ada", `"Ben"`], ["Ada", "Ben"])
   expect not may_follow(file, ["Ada", "Ben"], ["Ada", `"Ben"`])
 }
+
+test "an earlier release's set is refused if one of its pupils now has no name" {
+  file = each(SetFile.all)
+  earlier = contents(file, deal(["Ada", "Ben"], first)).replace(">Ben<", `>""<`)
+  expect not may_replace(file, earlier, deal(roster.names("Ada\n\"\"\n" + each("", "Cy")), first))
+}
