@@ -3,22 +3,31 @@
 import unicode
 import ./svg { Font }
 
+// Every estimate is a percentage of the font's size.
+type Percent = Int
+
+// A name's middle stays where it is, so a height is twice as far as the name might reach from
+// there. The usual one has room for a letter's own accents and one more, and at size 12 it just
+// fits a row of the marking page.
+const usual_height: Percent = 166
+const height_with_distant_mark: Percent = 210
+const height_per_extra_accent: Percent = 66
+
 // Returns a font of the size `largest`, or a smaller one if the name might not fit in a room of
 // that width and height.
 pub fn font_to_fit(name: Str, width: Int, height: Int, largest: Int) -> Font {
-  across = tenths_to_fit(unicode.nfd(name).char_list().sum(generous_width), width, largest * 10)
-  tenths = tenths_to_fit(generous_height(name), height, across)
+  across = size_to_fill(width, unicode.nfd(name).char_list().sum(generous_width))
+  down = size_to_fill(height, generous_height(name))
+  size = min(F64(largest), min(across, down))
 
   // Sizes are whole, except for a pile of accents so tall that even 1 is too large.
-  Font { size: if tenths >= 10 { F64(tenths / 10) } else { F64(tenths) / 10 } }
+  Font { size: if size >= 1 { size.floor() } else { (size * 10).floor() / 10 } }
 }
 
-// `extent` is in hundredths of the font's size, as the estimates below are.
-fn tenths_to_fit(extent: Int, room: Int, most: Int) -> Int {
-  if extent * most <= room * 1000 { most } else { room * 1000 / extent }
-}
+// A name that takes no room fits at any size, and then this is infinite.
+fn size_to_fill(room: Int, extent: Percent) -> F64 { F64(room * 100) / F64(extent) }
 
-fn generous_width(c: Char) -> Int {
+fn generous_width(c: Char) -> Percent {
   match c {
     'm' | 'w' | 'M' | 'W' | '@' | '%' | 'ω' | 'ж' | 'м' | 'ф' | 'ш' | 'щ' | 'ы' | 'ю' => 102
     'ψ' | 'ъ' => 72
@@ -36,8 +45,7 @@ fn generous_width(c: Char) -> Int {
   }
 }
 
-// The line's middle stays where it is, so this is twice as far as the name might reach from there.
-fn generous_height(name: Str) -> Int {
+fn generous_height(name: Str) -> Percent {
   // Accents go on piling up across an invisible character.
   var visible = ""
   for c in unicode.nfc(name).chars {
@@ -47,11 +55,10 @@ fn generous_height(name: Str) -> Int {
   unicode.graphemes(visible).map(letter => letter_height(letter.char_list())).max() else 0
 }
 
-// `letter` is a character and its marks. The usual height is enough for the accents that are part
-// of the character, and for one more.
-fn letter_height(letter: [Char]) -> Int {
-  first_level = if has_distant_mark(letter) { 210 } else { 166 }
-  first_level + 66 * max(letter.count(piles_up) - 1, 0)
+// `letter` is a character and its marks.
+fn letter_height(letter: [Char]) -> Percent {
+  first_level = if has_distant_mark(letter) { height_with_distant_mark } else { usual_height }
+  first_level + height_per_extra_accent * max(letter.count(piles_up) - 1, 0)
 }
 
 // Some letters hold their marks far above or below the line, and Lao puts a tone on top of a vowel.
