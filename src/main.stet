@@ -1,15 +1,14 @@
 // Reads the options, invents a puzzle or a class set, and saves its pages.
 import cli
-import file_details
 import io
 import ./booklet
-import ./deal { Pupil, bracket_count, deal }
+import ./deal { bracket_count, deal }
 import ./invent { invent }
 import ./key { key }
 import ./marking { gradebook_line, marking_page }
 import ./recipe { Recipe }
 import ./roster
-import ./saved_set { SetFile }
+import ./saved_set { InTheWay, check_replaceable }
 import ./sheet { sheet }
 import ./sizes { GroupCount, fewest_bees, most_bees }
 import ./swarm { SiteCount }
@@ -65,30 +64,6 @@ fn save_puzzle(recipe: Recipe, folder: Path) {
   io.save(sheet_path, sheet(puzzle.swarm, puzzle.outsider).render(recipe.foot()).xml())
   io.save(key_path, key(puzzle).render(recipe.foot()).xml())
   Console.print("{sheet_path}\n{key_path}")
-}
-
-// Something that a class set mustn't replace has the name of one of its files.
-data InTheWay { path: Text }
-
-InTheWay is Shown {
-  fn text(self) -> LogLine {
-    "{@path} holds other pupils, or isn't this set's file. Delete the old set, or choose another folder or seed."
-  }
-}
-
-fn check_replaceable(path: Path, file: SetFile, pupils: [Pupil]) {
-  // It only passes if the name is free, or what was read there may be replaced.
-  claim if succeeds {
-    file_details.metadata(path, false) returned none or any io.read(from, _) returned contents {
-      from == path and saved_set.may_replace(file, contents, pupils)
-    }
-  }
-
-  found = file_details.metadata(path, follow: false) else return
-  can_be_read = found.kind is :file and found.size < saved_set.too_many_bytes
-  if not (can_be_read and saved_set.may_replace(file, io.read(path), pupils)) {
-    fail InTheWay { path: path.display() }
-  }
 }
 
 fn save_class_set(names: [Text], first: Recipe, folder: Path) {

@@ -1,6 +1,8 @@
-// Reads who has which puzzle out of a class set's file, to tell whether a new set may replace it.
+// The rule for replacing a class set's file, which it judges by reading who has which puzzle there.
 // It has to go on reading what earlier releases saved, so it shares no wording with the writers.
+import file_details
 import html
+import io
 import markup
 import ./deal { Pupil }
 import ./pupil_name
@@ -8,13 +10,38 @@ import ./pupil_name
 pub type SetFile = sheets | keys | marking
 
 // The largest class's files have about 2 MB each, so there's no need to read one that's this large.
-pub const too_many_bytes = 20_000_000
+const too_many_bytes = 20_000_000
 
 // `size` is in words, as at the foot of a page.
 data Entry { name: Text, number: Text, size: Text }
 
+// Something that a class set mustn't replace has the name of one of its files.
+pub data InTheWay { path: Text }
+
+pub InTheWay is Shown {
+  fn text(self) -> LogLine {
+    "{@path} holds other pupils, or isn't this set's file. Delete the old set, or choose another folder or seed."
+  }
+}
+
+// Fails unless the name is free, or it has a plain file whose pupils are the first of `pupils`.
+pub fn check_replaceable(path: Path, file: SetFile, pupils: [Pupil]) {
+  // It only passes if the name is free, or what was read there may be replaced.
+  claim if succeeds {
+    file_details.metadata(path, false) returned none or any io.read(from, _) returned contents {
+      from == path and may_replace(file, contents, pupils)
+    }
+  }
+
+  found = file_details.metadata(path, follow: false) else return
+  can_be_read = found.kind is :file and found.size < too_many_bytes
+  if not (can_be_read and may_replace(file, io.read(path), pupils)) {
+    fail InTheWay { path: path.display() }
+  }
+}
+
 // It's a whole file of that kind, and `pupils` begins with all of its pupils and their puzzles.
-pub fn may_replace(file: SetFile, contents: [u8], pupils: [Pupil]) -> Bool {
+fn may_replace(file: SetFile, contents: [u8], pupils: [Pupil]) -> Bool {
   text = contents.utf8() else return false
   saved = entries(file, text) else return false
   not saved.is_empty()
