@@ -1,13 +1,13 @@
 // The rule for replacing a class set's file, which it judges by reading who has which puzzle there.
-// It has to go on reading what earlier releases saved, so it shares no wording with the writers.
+// It has to go on reading what earlier releases saved, so the titles and tags that it looks for
+// are written out here, and not taken from the writers.
 import file_details
 import html
 import io
 import markup
 import ./deal { Pupil }
 import ./pupil_name
-
-pub type SetFile = sheets | keys | marking
+import ./set_file { SetFile }
 
 // The largest class's files have about 2 MB each, so there's no need to read one that's this large.
 const too_many_bytes = 20_000_000

@@ -1,21 +1,11 @@
-import ./booklet
 import ./deal { deal }
-import ./marking { marking_page }
 import ./recipe { Recipe }
 import ./roster
 
 const first = Recipe { seed: 7, site_count: 4, group_count: 3 }
 
-fn contents(file: SetFile, pupils: [Pupil]) -> Text {
-  match file {
-    :sheets => booklet.sheets(pupils)
-    :keys => booklet.keys(pupils)
-    :marking => marking_page(pupils, first)
-  }
-}
-
 fn may_follow(file: SetFile, saved: [Text], names: [Text]) -> Bool {
-  may_replace(file, contents(file, deal(saved, first)), deal(names, first))
+  may_replace(file, file.contents(deal(saved, first), first), deal(names, first))
 }
 
 test "any list may replace its own files" (list: Text, file: SetFile) {
@@ -34,7 +24,7 @@ test "a file that's cut short at any line isn't a set's" {
   file = each(SetFile.all)
   pupils = deal(["Ada", "Ben"], first)
   var start = ""
-  for line in contents(file, pupils).lines() {
+  for line in file.contents(pupils, first).lines() {
     expect not may_replace(file, start, pupils)
     start.add("{line}\n")
   }
@@ -51,6 +41,6 @@ test "a name that's meant to be in quotes isn't the same pupil as one without th
 
 test "an earlier release's set is refused if one of its pupils now has no name" {
   file = each(SetFile.all)
-  earlier = contents(file, deal(["Ada", "Ben"], first)).replace(">Ben<", `>""<`)
+  earlier = file.contents(deal(["Ada", "Ben"], first), first).replace(">Ben<", `>""<`)
   expect not may_replace(file, earlier, deal(roster.names("Ada\n\"\"\n" + each("", "Cy")), first))
 }
