@@ -61,6 +61,25 @@ pub fn invent(recipe: Recipe) -> Puzzle {
   }
 }
 
+// Returns none if this draw won't do. Each draw has new sizes, since some have no puzzle, as when
+// one group outvotes all the rest.
+fn draw_swarm(edit rng: random.Rng, recipe: Recipe, sizing: Sizing) -> Swarm? {
+  proved require suits(sizing, recipe)
+  claim if result is some(swarm) {
+    swarm.site_count == recipe.site_count
+      and swarm.groups.size == recipe.group_count
+      and are_small_and_varied(swarm.groups)
+      and has_right_total(swarm.groups, recipe)
+  }
+
+  sizes = sizing.draw(edit rng, recipe)
+  groups = try draw_groups(edit rng, recipe.site_count, sizes)
+
+  // Asking this before the rankings are drawn would change the order of the draws.
+  if not sizing.allows(sizes) { return none }
+  Swarm.of(recipe.site_count, groups)
+}
+
 // The groups' sizes are either left to chance, or one of the ways to share a given total.
 type Sizing = any_odd_total | one_of(List<List<GroupSize>>)
 
@@ -80,31 +99,19 @@ spec fn suits(sizing: Sizing, recipe: Recipe) -> Bool {
   }
 }
 
-// Returns none if this draw won't do. Each draw has new sizes, since some have no puzzle, as when
-// one group outvotes all the rest.
-fn draw_swarm(edit rng: random.Rng, recipe: Recipe, sizing: Sizing) -> Swarm? {
-  proved require suits(sizing, recipe)
-  claim if result is some(swarm) {
-    swarm.site_count == recipe.site_count
-      and swarm.groups.size == recipe.group_count
-      and are_small_and_varied(swarm.groups)
-      and has_right_total(swarm.groups, recipe)
-  }
+fn Sizing.draw(self, edit rng: random.Rng, recipe: Recipe) -> List<GroupSize> {
+  proved require suits(self, recipe)
+  claim are_allowed_sizes(result, recipe.group_count)
+  claim if recipe.bee_count is some(bees) { result.sum() == bees }
 
-  match sizing {
-    :one_of(listed) => {
-      sizes = draw_sharing(edit rng, listed)
-      Swarm.of(recipe.site_count, try draw_groups(edit rng, recipe.site_count, sizes))
-    }
-    :any_odd_total => {
-      sizes = rng.sample(group_sizes, recipe.group_count)
-      groups = try draw_groups(edit rng, recipe.site_count, sizes)
-
-      // Testing this before the rankings are drawn would change the order of the draws.
-      if sizes.sum(size => Int(size)) % 2 == 0 { return none }
-      Swarm.of(recipe.site_count, groups)
-    }
+  match self {
+    :any_odd_total => rng.sample(group_sizes, recipe.group_count)
+    :one_of(listed) => draw_sharing(edit rng, listed)
   }
+}
+
+fn Sizing.allows(self, sizes: [GroupSize]) -> Bool {
+  self is :one_of(_) or sizes.sum(size => Int(size)) % 2 == 1
 }
 
 // This avoids `rng.choice`, which isn't promised to repeat its results in later releases of Stet.

@@ -10,7 +10,7 @@ const blanks = ascii_set(" \t")
 const verbatim = "verbatim"
 
 // Passes on each name in a list, with its line's number. Lines with no name are skipped.
-pub fn each_in<E>(list: Str, handle: fn(Text, Int) fails E) {
+pub fn each_in<E>(list: Str, handle: fn(take Text, Int) fails E) {
   // Invisible characters go before the list is cut into lines, since one may come between a CR and
   // its LF.
   for at, line in with_plain_spaces(list).lines() {
